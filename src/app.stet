@@ -1,0 +1,5 @@
+// The program's state. This module knows nothing about the screen.
+
+pub type App {}
+
+pub fn App.new() -> App { App {} }

@@ -1,0 +1,73 @@
+// Draws the bay itself. Everything has a glyph of its own, so that it can be read without color.
+import extra/tui { Color }
+import ./bay { Ground }
+import ./geometry { Vec, vec }
+import ./picture { Cell, Picture }
+
+const net_color: Color = :numbered(152)
+
+fn is_beach(point: Vec) -> Bool { point.x > bay.harbor_mouth_x and bay.clearance(point) > -1.6 }
+
+fn ground_color(point: Vec, ground: Ground) -> Color {
+  match ground {
+    :shore => if is_beach(point) { :numbered(180) } else { :numbered(65) }
+    :quay => :numbered(245)
+    :container => :numbered(130)
+  }
+}
+
+table ground_texture(ground: Ground) -> (Char, Color) {
+  :shore     => ('░', :numbered(101))
+  :quay      => ('▒', :numbered(242))
+  :container => ('║', :numbered(52))
+}
+
+// The water pales in the shallows and the harbor, and darkens toward the sea.
+fn water_color(point: Vec) -> Color {
+  if bay.is_in_pen(point) { return :numbered(30) }
+  shallow = max(1.0 - bay.clearance(point) / 4.0, (bay.harbor_mouth_x + 2.0 - point.x) / 8.0)
+  deep = (point.x - bay.width + 16.0) / 16.0
+  light = shallow.clamp(0.0, 1.0) * 18.0 - deep.clamp(0.0, 1.0) * 36.0
+  :rgb(
+    0,
+    u8((90.0 + light).to_int_clamped(0, 255)),
+    u8((135.0 + light / 2.0).to_int_clamped(0, 255)),
+  )
+}
+
+// A cell on the coast has the water as its background, so that things can float on it.
+fn terrain(upper: Vec, lower: Vec) -> Cell {
+  middle = upper.mix(lower, 0.5)
+  match (bay.ground_at(upper), bay.ground_at(lower)) {
+    (none, none) => Cell { background: water_color(middle) }
+    (some(ground), none) => Cell {
+      glyph: '▀',
+      color: ground_color(upper, ground),
+      background: water_color(lower),
+    }
+    (none, some(ground)) => Cell {
+      glyph: '▄',
+      color: ground_color(lower, ground),
+      background: water_color(upper),
+    }
+    (some(ground), some(_)) => {
+      (glyph, color) = ground_texture(ground)
+      Cell { glyph, color, background: ground_color(middle, ground) }
+    }
+  }
+}
+
+pub fn draw_bay(edit picture: Picture) {
+  (net_column, _) = picture.locate(vec(bay.net_x, 0.0))
+  for row in 0..picture.rows {
+    for column in 0..picture.columns {
+      (upper, lower) = picture.halves(column, row)
+      edit cell = picture.cell(column, row) else panic("the loop stays inside the picture")
+      cell = terrain(upper, lower)
+      if column == net_column and cell.glyph == ' ' { (cell.glyph, cell.color) = ('┊', net_color) }
+    }
+  }
+
+  picture.label(vec(bay.net_x / 2.0, bay.harbor_north - 2.0), "PEN", :numbered(231))
+  picture.label(vec(bay.width - 2.0, bay.height / 2.0), "SEA", net_color)
+}
