@@ -10,7 +10,11 @@ import ./app { App }
 import ./view
 
 // Steer two tugs and the boom between them, to gather rubber ducks before the ebb takes them.
-data Options is cli.Cli {}
+data Options {
+  seed: Int?,  // play the same tides and spills again
+}
+
+Options is cli.Cli { seed as "--seed N" }
 
 // How long the program has to finish after a signal such as SIGTERM.
 const time_to_stop = 5s
@@ -29,8 +33,8 @@ fn run_on_screen(edit app: App) -> ui.Ending {
 }
 
 fn main() -> u8 {
-  _ = cli.read<Options>("tugs") catch e { return cli.report(e) }
-  var app = App.new()
+  options = cli.read<Options>("tugs") catch e { return cli.report(e) }
+  var app = App.new(options.seed else Random.below(1_000_000))
   ending = run_on_screen(edit app) catch e {
     return io.report(1, "tugs: can't use the terminal: {e}")
   }

@@ -1,8 +1,10 @@
 // Draws the bay itself. Everything has a glyph of its own, so that it can be read without color.
+import random
 import extra/tui { Color }
 import ./bay { Ground }
 import ./geometry { Vec, vec }
 import ./picture { Cell, Picture }
+import ./tide { Tide, knot }
 
 const net_color: Color = :numbered(152)
 
@@ -70,4 +72,26 @@ pub fn draw_bay(edit picture: Picture) {
 
   picture.label(vec(bay.net_x / 2.0, bay.harbor_north - 2.0), "PEN", :numbered(231))
   picture.label(vec(bay.width - 2.0, bay.height / 2.0), "SEA", net_color)
+}
+
+const ripple_count = 70
+const ripple_seconds = 4.0
+
+// Ripples ride on the current for a few seconds each, to show where it's going.
+pub fn draw_ripples(edit picture: Picture, water: Tide) {
+  for index in 0..ripple_count {
+    lives = water.seconds() / ripple_seconds + F64(index) / F64(ripple_count)
+    var rng = random.stream(lives.to_int_clamped(), index)
+    start = vec(rng.float() * bay.width, rng.float() * bay.height)
+    current = water.current(start)
+    point = start + current * (lives - lives.floor()) * ripple_seconds
+    (column, row) = picture.locate(point)
+    if point.x > bay.net_x and picture.cell(column, row)?.glyph == ' ' {
+      picture.mark(column, row, ripple_glyph(current), :numbered(74))
+    }
+  }
+}
+
+fn ripple_glyph(current: Vec) -> Char {
+  if current.x.abs() < 0.5 * knot { '~' } else if current.x < 0.0 { '‹' } else { '›' }
 }
