@@ -48,6 +48,21 @@ pub fn clearance(point: Vec) -> F64 {
   least
 }
 
+// Pushes a point that's near the coast out to `margin` from each bank in turn. In a corner, one
+// bank can push it a little way back toward another.
+pub fn keep_off_land(point: Vec, margin: F64) -> Vec {
+  var moved = point
+  for each in banks {
+    offset = moved - nearest_on_segment(moved, each.from, each.to)
+    reach = each.radius + margin
+    if offset.length_squared() < reach * reach {
+      moved += offset.normalize_or_zero() * reach - offset
+    }
+  }
+
+  moved
+}
+
 // Returns none on the water.
 pub fn ground_at(point: Vec) -> Ground? {
   banks.first_where(each => each.clearance(point) < 0.0)?.ground

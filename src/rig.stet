@@ -1,0 +1,150 @@
+// The two tugs and the boom between them: a chain of stiff links, with a tug as each end joint.
+import arrays
+import math
+import ./bay
+import ./geometry { Vec, vec, distance }
+import ./helm { Command, Helm }
+import ./tide { Tide, tick_seconds }
+
+pub const boom_length = 26.0
+pub const link_count = 20
+const link_length = boom_length / F64(link_count)
+
+// Many short steps keep the chain from stretching.
+const substeps = 16
+const substep_seconds = tick_seconds / F64(substeps)
+
+// The boom's skirt resists water that meets it face on far more than water that runs along it.
+// That alone makes it belly, and makes a wide mouth drag harder. These are in 1/s.
+const face_drag = 3.0
+const skin_drag = 0.4
+const stiffness = 30.0
+
+const tug_mass = 32.0  // in joints
+const tug_radius = 1.5
+const boom_radius = 0.8
+
+pub type Hand = left | right
+
+pub data Joint { position: Vec, velocity: Vec = vec(0.0, 0.0) }
+
+type Chain = [Joint; link_count + 1]
+
+pub type Rig { pub readonly joints: Chain, pub readonly left: Helm, pub readonly right: Helm }
+  // The tugs are never farther apart than the boom is long.
+  claim distance(@joints[0].position, @joints[link_count].position) <= boom_length
+
+// Lays the boom out in a half circle outside the harbor, with its mouth to the east.
+pub fn Rig.new() -> Rig {
+  var joints = [Joint { position: vec(32.0, 14.0) }; link_count + 1]
+  for index in 1..link_count {
+    angle = F64(index) / F64(link_count) * math.pi
+    joints[index].position = vec(32.0 - angle.sin() * 8.4, 22.0 - angle.cos() * 8.0)
+  }
+
+  joints[link_count].position = vec(32.0, 30.0)
+  Rig { joints, left: Helm {}, right: Helm {} }
+}
+
+pub fn Rig.tug(self, hand: Hand) -> Joint {
+  match hand {
+    :left => @joints[0]
+    :right => @joints[link_count]
+  }
+}
+
+pub fn Rig.helm(self, hand: Hand) -> Helm {
+  match hand {
+    :left => @left
+    :right => @right
+  }
+}
+
+pub fn Rig.mouth(self) -> F64 { distance(@tug(:left).position, @tug(:right).position) }
+
+pub fn Rig.steer(edit self, hand: Hand, command: Command) {
+  // An order to one tug leaves the other's alone.
+  claim if hand is :left { identical(@right, old @right) } else { identical(@left, old @left) }
+
+  match hand {
+    :left => @left.obey(command)
+    :right => @right.obey(command)
+  }
+}
+
+// Returns where the rig will be in a tick.
+pub fn Rig.advanced(self, water: Tide) -> Rig {
+  var joints = @joints
+  currents = @joints.map(joint => water.current(joint.position))
+  for _ in 0..substeps { substep(edit joints, @left, @right, currents) }
+
+  // The solver only approximates the boom's pull, so this has the last word on the tugs' distance.
+  if not distance(joints[0].position, joints[link_count].position) <= boom_length {
+    return @halted()
+  }
+
+  Rig { ..self, joints }
+}
+
+// Returns the rig where it is, at rest.
+pub fn Rig.halted(self) -> Rig {
+  Rig { ..self, joints: arrays.map(@joints, joint => Joint { position: joint.position }) }
+}
+
+// Moves each joint freely, corrects the positions, and takes the velocities from what's left.
+fn substep(edit joints: Chain, left: Helm, right: Helm, currents: [Vec]) {
+  before = joints
+  for index, edit joint in joints {
+    through_water = joint.velocity - currents[index]
+    acceleration = match index {
+      0 => left.acceleration(through_water)
+      rig.link_count => right.acceleration(through_water)
+      else => boom_acceleration(
+        before[index - 1].position,
+        joint.position,
+        before[index + 1].position,
+        through_water,
+      )
+    }
+
+    joint.position += (joint.velocity + acceleration * substep_seconds) * substep_seconds
+  }
+
+  for link in 0..link_count { space(edit joints, link, link + 1, link_length, link_length) }
+  for link in reverse 0..link_count { space(edit joints, link, link + 1, link_length, link_length) }
+  space(edit joints, 0, link_count, tug_radius * 2.0, boom_length - 0.05)
+
+  for index, edit joint in joints {
+    joint.position =
+      keep_in_bounds(joint.position, if is_tug(index) { tug_radius } else { boom_radius })
+    joint.velocity = (joint.position - before[index].position) / substep_seconds
+  }
+}
+
+fn is_tug(index: Int) -> Bool { index == 0 or index == link_count }
+
+fn boom_acceleration(previous: Vec, position: Vec, next: Vec, through_water: Vec) -> Vec {
+  tangent = (next - previous).normalize_or_zero()
+  along = tangent * through_water.dot(tangent)
+  straightening = previous.mix(next, 0.5) - position
+  straightening * stiffness - along * skin_drag - (through_water - along) * face_drag
+}
+
+// Moves two joints until the gap between them is in range. The lighter one moves more.
+fn space(edit joints: Chain, a: Int, b: Int, least: F64, most: F64) {
+  offset = joints[b].position - joints[a].position
+  gap = offset.length()
+  if gap == 0.0 { return }
+  correction = offset * ((gap - gap.clamp(least, most)) / gap / (mass(a) + mass(b)))
+  joints[a].position += correction * mass(b)
+  joints[b].position -= correction * mass(a)
+}
+
+fn mass(index: Int) -> F64 {
+  if is_tug(index) { tug_mass } else { 1.0 }
+}
+
+// The rig can't enter the pen or put out to sea.
+fn keep_in_bounds(point: Vec, radius: F64) -> Vec {
+  bay.keep_off_land(vec(point.x.clamp(bay.net_x + radius, bay.width - radius), point.y), radius)
+}

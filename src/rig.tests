@@ -1,0 +1,70 @@
+const high_water = Tide { strength: :mean, eddy_phase: 0.0, tick: 1100 }
+
+type Ticks = Int where 0 <= it <= 60
+
+fn Rig.order(edit self, hand: Hand, command: Command, presses: Int) {
+  for _ in 0..presses { @steer(hand, command) }
+}
+
+fn Rig.run(edit self, seconds: F64) {
+  for _ in 0..(seconds / tick_seconds).to_int_clamped() { self = @advanced(high_water) }
+}
+
+// Opens or closes the mouth to about this width, and tows east at two notches.
+fn towing_with_mouth(mouth: F64) -> Rig {
+  var rig = Rig.new()
+  is_opening = mouth > rig.mouth()
+  rig.steer(:left, if is_opening { :north } else { :south })
+  rig.steer(:right, if is_opening { :south } else { :north })
+  while (mouth > rig.mouth()) == is_opening { rig.run(0.1) }
+  for hand in Hand.all {
+    rig.steer(hand, :stop)
+    rig.order(hand, :east, 2)
+  }
+
+  rig.run(7.0)
+  rig
+}
+
+test "a towed boom bellies into a pocket behind the tugs" {
+  rig = towing_with_mouth(14.0)
+  expect rig.joints[link_count / 2].position.x < rig.tug(each(Hand.all)).position.x - 8.0
+}
+
+test "a wide mouth drags harder than a narrow one" {
+  (wide, narrow) = (towing_with_mouth(23.0), towing_with_mouth(6.0))
+  expect wide.tug(:left).velocity.x < narrow.tug(:left).velocity.x * 0.9
+}
+
+test "tugs that pull apart at full power are held by the boom, and can come together again" {
+  var rig = Rig.new()
+  rig.order(:left, :north, 3)
+  rig.order(:right, :south, 3)
+  rig.run(8.0)
+  expect 25.5 < rig.mouth() <= 26.0
+  rig.order(:left, :south, 5)
+  rig.run(1.0)
+  rig.steer(:right, :stop)
+  rig.run(3.0)
+  expect rig.mouth() < 20.0
+}
+
+test "whatever the orders, the rig stays afloat and in one piece" (
+  orders: List<(Hand, Command, Ticks)>,
+) {
+  var rig = Rig.new()
+  for (hand, command, ticks) in orders {
+    rig.order(hand, command, 3)
+    for _ in 0..ticks {
+      rig = rig.advanced(high_water)
+      expect 2.5 <= rig.mouth() <= 26.0
+      expect rig.joints.all(
+        joint => bay.clearance(joint.position) > 0.5 and 8.0 < joint.position.x < 80.0
+      )
+      for link in 0..link_count {
+        expect distance(rig.joints[link].position, rig.joints[link + 1].position)
+          < link_length * 1.1
+      }
+    }
+  }
+}
