@@ -1,6 +1,9 @@
 // The lines of numbers above the bay. They keep a steady width, so that the bay doesn't jump about
 // when they wrap on a narrow terminal.
 import extra/tui { Color, Run, Style }
+import ./helm { Helm, Notch }
+import ./rig { Hand, Rig, boom_length }
+import ./sprites { hull_color }
 import ./tide { Stage, Tide, knot }
 
 fn plain(text: Str) -> Run { Run { text } }
@@ -21,4 +24,32 @@ pub fn tide_gauge(water: Tide) -> List<Run> {
     plain(" {(water.stream().abs() / knot).to_fixed(1)} kn  "),
     bright("{left / 60}:{(left % 60).zero_pad(2)}", if left <= 30 { :red } else { :usual }),
   ]
+}
+
+// A tug's keys, and the notches that it's ordered to.
+pub fn helm_gauge(hand: Hand, orders: Helm) -> List<Run> {
+  (title, keys) = match hand {
+    :left => ("L", "wasd")
+    :right => ("R", "ijkl")
+  }
+
+  notches = if orders.is_stopped() {
+    "stopped"
+  } else {
+    notch_arrows(orders.east, "←", "→") + notch_arrows(orders.south, "↑", "↓")
+  }
+
+  [
+    bright("{title} ", hull_color(hand)),
+    plain("{keys} "),
+    bright(notches.pad_end(9), hull_color(hand)),
+  ]
+}
+
+fn notch_arrows(notch: Notch, backward: Str, forward: Str) -> Text {
+  (if notch < 0 { backward } else { forward }).repeat(notch.abs())
+}
+
+pub fn mouth_gauge(rig: Rig) -> List<Run> {
+  [plain("Mouth {rig.mouth().to_fixed(0).pad_start(2)}/{boom_length} m")]
 }

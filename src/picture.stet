@@ -19,8 +19,9 @@ pub type Picture {
   cells: List<Cell>,
 }
 
-// Returns the largest picture of the whole bay that fits in a frame.
-pub fn Picture.fitting(frame: Frame) -> Picture {
+// Returns the largest picture of the whole bay that fits in a frame, or none if it has no cells.
+pub fn Picture.fitting(frame: Frame) -> Picture? {
+  if frame.columns == 0 or frame.rows == 0 { return none }
   scale = min(F64(frame.columns) / bay.width, F64(frame.rows) * 2.0 / bay.height)
   columns = whole((bay.width * scale).round())
   rows = whole((bay.height * scale / 2.0).round())
@@ -58,6 +59,40 @@ pub fn Picture.mark(
 ) {
   edit cell = @cell(column, row) else return
   cell = Cell { glyph, color, background: cell.background, bold }
+}
+
+const braille_blank = 0x2800
+const braille_dots = [[0x01, 0x02, 0x04, 0x40], [0x08, 0x10, 0x20, 0x80]]  // by column, then row
+
+// Adds a braille dot, of which a cell has two columns and four rows.
+pub fn Picture.dot(edit self, point: Vec, color: Color) {
+  (column, row) = @locate(point)
+  glyph = @cell(column, row)?.glyph else return
+  drawn = if glyph is '\u{2800}'..='⣿' { Int(glyph) } else { braille_blank }
+  fine = point * @scale * 2.0
+  code = drawn | braille_dots[whole(fine.x).floor_mod(2)][whole(fine.y).floor_mod(4)]
+  @mark(column, row, Char.of(u32(code)) else panic("braille is valid"), color, bold: true)
+}
+
+// Each glyph's position has a bit for each quarter that it fills, in reading order.
+const quadrants = " ▘▝▀▖▌▞▛▗▚▐▜▄▙▟█".char_list()
+const quarter_middles = [vec(0.25, 0.5), vec(0.75, 0.5), vec(0.25, 1.5), vec(0.75, 1.5)]
+
+// Fills a shape that lies within `reach` of `center`, a quarter of a cell at a time.
+pub fn Picture.fill(edit self, center: Vec, reach: F64, color: Color, covers: fn(Vec) -> Bool) {
+  (left, top) = @locate(center - vec(reach, reach))
+  (right, bottom) = @locate(center + vec(reach, reach))
+  for row in max(top, 0)..min(bottom + 1, @rows) {
+    for column in max(left, 0)..min(right + 1, @columns) {
+      corner = vec(F64(column), F64(row) * 2.0)
+      var quarters = 0
+      for bit, middle in quarter_middles {
+        if covers((corner + middle) / @scale) { quarters |= 1 << bit }
+      }
+
+      if quarters != 0 { @mark(column, row, quadrants[quarters], color) }
+    }
+  }
 }
 
 // Writes a word with its middle at a point.

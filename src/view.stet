@@ -1,27 +1,71 @@
 // What the screen shows, and what each key does.
 import extra/term_ui as ui
-import extra/tui { Frame }
+import extra/tui { Frame, Key, Run }
 import ./app { App }
 import ./game { Game }
 import ./gauges
+import ./helm { Command }
 import ./picture { Picture }
+import ./rig { Hand }
 import ./scenery
+import ./sprites
 import ./tide
 
 const tick = 1s / tide.ticks_per_second
 
+table order_for(key: Key) -> (Hand, Command)? {
+  :char('w')           => (:left, :north)
+  :char('a')           => (:left, :west)
+  :char('s')           => (:left, :south)
+  :char('d')           => (:left, :east)
+  :char('e')           => (:left, :stop)
+  :char('i') or :up    => (:right, :north)
+  :char('j') or :left  => (:right, :west)
+  :char('k') or :down  => (:right, :south)
+  :char('l') or :right => (:right, :east)
+  :char('u')           => (:right, :stop)
+  else                 => none
+}
+
 // This runs again after every key or timer, so change the state only inside a handler.
 pub fn show(edit app: App) {
+  ui.intercept_keys(event => {
+    :key(key, :plain | :shift) = event else return false
+    press(edit app, ignoring_case(key))
+    true
+  })
+
   if ui.every("tick", tick) { app.game.step() }
-  ui.styled_text(gauges.tide_gauge(app.game.tide))
+  ui.styled_text(
+    gauges.tide_gauge(app.game.tide) + [Run { text: "  " }] + gauges.mouth_gauge(app.game.rig)
+  )
   ui.canvas((edit frame) => draw_scene(edit frame, app.game))
-  if ui.is_pressed(:char('q'), help: "quit") { ui.quit() }
-  ui.key_help()
+  ui.styled_text(
+    gauges.helm_gauge(:left, app.game.rig.left)
+      + gauges.helm_gauge(:right, app.game.rig.right)
+      + [Run { text: "space stop both  q quit" }]
+  )
+}
+
+// Caps Lock is beside the left hand's keys.
+fn ignoring_case(key: Key) -> Key {
+  if key is :char(letter) { :char(letter.lower_ascii()) } else { key }
+}
+
+fn press(edit app: App, key: Key) {
+  if order_for(key) is some((hand, command)) { return app.game.steer(hand, command) }
+  match key {
+    :char(' ') => for hand in Hand.all { app.game.steer(hand, :stop) }
+    :char('q') => ui.quit()
+    else => {}
+  }
 }
 
 fn draw_scene(edit frame: Frame, game: Game) {
-  var picture = Picture.fitting(frame)
+  var picture = Picture.fitting(frame) else return
   scenery.draw_bay(edit picture)
   scenery.draw_ripples(edit picture, game.tide)
+  sprites.draw_boom(edit picture, game.rig)
+  for hand in Hand.all { sprites.draw_tug(edit picture, game.rig, hand) }
   picture.show(edit frame)
 }

@@ -21,6 +21,41 @@ fn Player.wait(edit self, time: Duration) -> Text {
   screen
 }
 
+fn Player.press(edit self, keys: Str) -> Text {
+  @session.send_keys(keys)
+  @screen()
+}
+
+// The notches east and south of the left tug, and then of the right.
+fn orders_after(keys: Str) -> [Int; 4] {
+  var player = Player.new()
+  _ = player.press(keys)
+  (left, right) = (player.app.game.rig.left, player.app.game.rig.right)
+  [left.east, left.south, right.east, right.south]
+}
+
+test "each hand's keys steer only its own tug" {
+  expect orders_after("ddw") == [2, -1, 0, 0] and orders_after("ass") == [-1, 2, 0, 0]
+  expect orders_after("lli") == [0, 0, 2, -1] and orders_after("jkk") == [0, 0, -1, 2]
+  expect orders_after("\x1b[C\x1b[C\x1b[A") == [0, 0, 2, -1]
+  expect orders_after("\x1b[D\x1b[B\x1b[B") == [0, 0, -1, 2]
+  expect orders_after("DLWK") == [1, -1, 1, 1]
+}
+
+test "e and u stop one tug each, and Space stops both" {
+  expect orders_after("dsjie") == [0, 0, -1, -1] and orders_after("dsjiu") == [1, 1, 0, 0]
+  expect orders_after("dsji ") == [0, 0, 0, 0]
+}
+
+test "an order stands after its key, and is shown" {
+  var player = Player.new()
+  start = player.app.game.rig.tug(:left).position
+  expect player.press("ddw").contains("L wasd →→↑")
+  expect player.wait(2s).contains("R ijkl stopped")
+  moved = player.app.game.rig.tug(:left).position - start
+  expect moved.x > 3.0 and moved.y < -1.0
+}
+
 test "the tide and its clock are shown" {
   var player = Player.new()
   expect player.screen().contains("Flood ← 0.3 kn  3:00")

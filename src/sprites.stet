@@ -1,0 +1,59 @@
+// Draws what floats on the bay.
+import math { tau }
+import extra/tui { Color }
+import ./geometry { Vec, vec }
+import ./helm { Helm }
+import ./picture { Cell, Picture }
+import ./rig { Hand, Rig, link_count }
+
+const boom_color: Color = :numbered(208)
+
+pub table hull_color(hand: Hand) -> Color {
+  :left  => :numbered(210)
+  :right => :numbered(120)
+}
+
+table hull_letter(hand: Hand) -> Char {
+  :left  => 'L'
+  :right => 'R'
+}
+
+pub fn draw_boom(edit picture: Picture, rig: Rig) {
+  dots = (picture.scale * 6.0).ceil().to_int_clamped()
+  for link in 0..link_count {
+    (from, to) = (rig.joints[link].position, rig.joints[link + 1].position)
+    for dot in 0..dots { picture.dot(from.mix(to, F64(dot) / F64(dots)), boom_color) }
+  }
+}
+
+pub fn draw_tug(edit picture: Picture, rig: Rig, hand: Hand) {
+  (middle, orders) = (rig.tug(hand).position, rig.helm(hand))
+  color = hull_color(hand)
+
+  // One arrow stands off the bow for each notch of speed.
+  for notch in 0..max(orders.east.abs(), orders.south.abs()) {
+    cell_span = 1.0 / max(orders.heading.x.abs(), orders.heading.y.abs() / 2.0) / picture.scale
+    (column, row) = picture.locate(middle + orders.heading * (3.2 + F64(notch) * cell_span))
+    picture.mark(column, row, arrow(orders.heading), color)
+  }
+
+  // The hull is centered on its letter's cell, so that it keeps its shape as it moves.
+  (column, row) = picture.locate(middle)
+  (upper, lower) = picture.halves(column, row)
+  center = upper.mix(lower, 0.5)
+  picture.fill(center, 3.0, color, point => is_on_hull(point - center, orders))
+  edit cell = picture.cell(column, row) else return
+  cell = Cell { glyph: hull_letter(hand), color: :numbered(16), background: color, bold: true }
+}
+
+// The hull is round at the stern, and tapers to the bow.
+fn is_on_hull(offset: Vec, orders: Helm) -> Bool {
+  (ahead, abeam) = (offset.dot(orders.heading), offset.cross(orders.heading).abs())
+  -2.0 < ahead and abeam < min(1.6, min((3.2 - ahead) * 0.75, ahead + 2.8))
+}
+
+const arrows = ['→', '↘', '↓', '↙', '←', '↖', '↑', '↗']
+
+fn arrow(direction: Vec) -> Char {
+  arrows[(direction.y.atan2(direction.x) / tau * 8.0).round().to_int_clamped().floor_mod(8)]
+}
