@@ -10,6 +10,9 @@ pub const harbor_mouth_x = 20.0
 pub const harbor_north = 11.0
 pub const harbor_south = 33.0
 
+// Where ducks come out of the container.
+pub const crack = vec(50.0, 8.8)
+
 pub type Ground = shore | quay | container
 
 // A piece of land: everything within `radius` of a segment.

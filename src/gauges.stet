@@ -1,9 +1,10 @@
 // The lines of numbers above the bay. They keep a steady width, so that the bay doesn't jump about
 // when they wrap on a narrow terminal.
 import extra/tui { Color, Run, Style }
+import ./flock { Flock }
 import ./helm { Helm, Notch }
 import ./rig { Hand, Rig, boom_length }
-import ./sprites { hull_color }
+import ./sprites { duck_color, hull_color }
 import ./tide { Stage, Tide, knot }
 
 fn plain(text: Str) -> Run { Run { text } }
@@ -14,6 +15,18 @@ table stage_label(stage: Stage) -> (Str, Color) {
   :flood => ("Flood ←", :green)
   :slack => ("Slack ·", :cyan)
   :ebb   => ("  Ebb →", :magenta)
+}
+
+pub fn duck_gauge(flock: Flock) -> List<Run> {
+  tally = flock.tally()
+  count("Afloat", tally.afloat, duck_color)
+    + count("Penned", tally.penned, :green)
+    + count("Gone to sea", tally.at_sea, :red)
+    + count("To spill", flock.in_container, :usual)
+}
+
+fn count(title: Str, number: Int, color: Color) -> List<Run> {
+  [plain("{title} "), bright("{number}".pad_end(3), color), plain("  ")]
 }
 
 pub fn tide_gauge(water: Tide) -> List<Run> {

@@ -1,11 +1,14 @@
 // Draws what floats on the bay.
 import math { tau }
 import extra/tui { Color }
+import ./flock { Duck }
 import ./geometry { Vec, vec }
 import ./helm { Helm }
 import ./picture { Cell, Picture }
 import ./rig { Hand, Rig, link_count }
 
+const duck_glyph = '2'
+pub const duck_color: Color = :numbered(226)
 const boom_color: Color = :numbered(208)
 
 pub table hull_color(hand: Hand) -> Color {
@@ -16,6 +19,20 @@ pub table hull_color(hand: Hand) -> Color {
 table hull_letter(hand: Hand) -> Char {
   :left  => 'L'
   :right => 'R'
+}
+
+// A 2 is the nearest thing that a font has to a duck. Where several share a cell, it turns yellow.
+pub fn draw_ducks(edit picture: Picture, ducks: [Duck]) {
+  for duck in ducks {
+    if duck.fate is :at_sea { continue }
+    (column, row) = picture.locate(duck.motion.position)
+    edit cell = picture.cell(column, row) else continue
+    cell = if cell.glyph == duck_glyph {
+      Cell { glyph: duck_glyph, color: :numbered(130), background: duck_color, bold: true }
+    } else {
+      Cell { glyph: duck_glyph, color: duck_color, background: cell.background, bold: true }
+    }
+  }
 }
 
 pub fn draw_boom(edit picture: Picture, rig: Rig) {

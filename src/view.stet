@@ -36,9 +36,8 @@ pub fn show(edit app: App) {
   })
 
   if ui.every("tick", tick) { app.game.step() }
-  ui.styled_text(
-    gauges.tide_gauge(app.game.tide) + [Run { text: "  " }] + gauges.mouth_gauge(app.game.rig)
-  )
+  ui.styled_text(gauges.duck_gauge(app.game.flock) + gauges.tide_gauge(app.game.tide))
+  ui.styled_text(gauges.mouth_gauge(app.game.rig))
   ui.canvas((edit frame) => draw_scene(edit frame, app.game))
   ui.styled_text(
     gauges.helm_gauge(:left, app.game.rig.left)
@@ -65,6 +64,7 @@ fn draw_scene(edit frame: Frame, game: Game) {
   var picture = Picture.fitting(frame) else return
   scenery.draw_bay(edit picture)
   scenery.draw_ripples(edit picture, game.tide)
+  sprites.draw_ducks(edit picture, game.flock.ducks)
   sprites.draw_boom(edit picture, game.rig)
   for hand in Hand.all { sprites.draw_tug(edit picture, game.rig, hand) }
   picture.show(edit frame)

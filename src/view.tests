@@ -56,6 +56,13 @@ test "an order stands after its key, and is shown" {
   expect moved.x > 3.0 and moved.y < -1.0
 }
 
+test "spilled ducks are drawn and counted" {
+  var player = Player.new()
+  screen = player.wait(6s)
+  expect screen.contains("Afloat 25   Penned 0    Gone to sea 0    To spill 175")
+  expect screen.lines()[2..23].sum(line => line.count("2")) >= 15
+}
+
 test "the tide and its clock are shown" {
   var player = Player.new()
   expect player.screen().contains("Flood ← 0.3 kn  3:00")

@@ -1,0 +1,67 @@
+// The ducks, and the count of what has become of them. A duck keeps its place in the list for good.
+import ./bay
+import ./geometry { Vec }
+
+pub const cargo = 200
+
+pub type Fate = afloat | penned | at_sea
+
+pub data Motion { position: Vec, velocity: Vec }
+
+pub data Duck { motion: Motion, fate: Fate }
+
+pub data Tally { afloat: Int, penned: Int, at_sea: Int }
+
+pub type Flock { pub readonly ducks: List<Duck>, pub readonly in_container: Size }
+  // No duck is lost, and none comes from nowhere.
+  claim @ducks.size + @in_container == cargo
+
+pub fn Flock.new() -> Flock { Flock { ducks: [], in_container: cargo } }
+
+pub fn Flock.tally(self) -> Tally {
+  // Every duck that has spilled is counted once, under its own fate.
+  claim result.afloat + result.penned + result.at_sea == cargo - @in_container
+  claim result.afloat == @ducks.count(duck => duck.fate is :afloat)
+  claim result.penned == @ducks.count(duck => duck.fate is :penned)
+
+  var tally = Tally { afloat: 0, penned: 0, at_sea: 0 }
+  for index, duck in @ducks {
+    invariant tally.afloat + tally.penned + tally.at_sea == index
+
+    match duck.fate {
+      :afloat => tally.afloat += 1
+      :penned => tally.penned += 1
+      :at_sea => tally.at_sea += 1
+    }
+  }
+
+  tally
+}
+
+pub fn Flock.spill(edit self, motion: Motion) {
+  require @in_container > 0
+  claim identical(@ducks, old @ducks + [Duck { motion, fate: :afloat }])
+
+  @in_container -= 1
+  @ducks.push(Duck { motion, fate: :afloat })
+}
+
+// Gives each duck its new motion, and settles the fate of those that have left the bay.
+pub fn Flock.move_to(edit self, motions: [Motion]) {
+  require motions.size == @ducks.size
+  claim @ducks.size == (old @ducks).size
+  claim every index, before in old @ducks {
+    identical(@ducks[index].motion, motions[index])
+      and @ducks[index].fate
+        == if before.fate is :afloat { fate_at(motions[index].position) } else { before.fate }
+  }
+
+  for index, edit duck in @ducks {
+    duck.motion = motions[index]
+    if duck.fate is :afloat { duck.fate = fate_at(duck.motion.position) }
+  }
+}
+
+fn fate_at(point: Vec) -> Fate {
+  if bay.is_in_pen(point) { :penned } else if point.x >= bay.width { :at_sea } else { :afloat }
+}
