@@ -1,0 +1,73 @@
+// The boom's movement over one tick, and the rule for when a duck may cross it.
+import arrays
+import ./geometry { Vec }
+import ./rig { Rig, link_count }
+import ./tide { Tide, knot, tick_seconds }
+
+// A speed in tenths of a knot. The rule and the gauge use this same number, so they can't disagree
+// over a rounding.
+pub type Tenths = Int
+
+pub const speed_limit: Tenths = 20
+
+pub type Link = Int where 0 <= it < link_count
+pub type Line = [Vec; link_count + 1]
+
+// `speeds` says how fast the water meets each link, face on.
+pub data Sweep { before: Line, after: Line, speeds: [Tenths; link_count] }
+
+pub fn Sweep.between(before: Rig, after: Rig, water: Tide) -> Sweep {
+  var sweep = Sweep { before: line_of(before), after: line_of(after), speeds: [0; link_count] }
+  for link in 0..link_count {
+    (from, to) = (point_on(sweep.before, link, 0.5), point_on(sweep.after, link, 0.5))
+    through_water = (to - from) / tick_seconds - water.current(to)
+    tangent = (sweep.after[link + 1] - sweep.after[link]).normalize_or_zero()
+    tenths = through_water.cross(tangent).abs() / knot * 10.0
+    sweep.speeds[link] = tenths.round().to_int() else panic("the boom's speed isn't finite")
+  }
+
+  sweep
+}
+
+pub fn line_of(rig: Rig) -> Line { arrays.map(rig.joints, joint => joint.position) }
+
+pub fn point_on(line: Line, link: Link, fraction: F64) -> Vec {
+  line[link].mix(line[link + 1], fraction)
+}
+
+pub fn Sweep.is_too_fast(self, link: Link) -> Bool { @speeds[link] > speed_limit }
+
+pub fn Sweep.top_speed(self) -> Tenths { @speeds.max() else panic("the boom has links") }
+
+// Whether a duck may move from one point to another during this tick.
+pub fn Sweep.allows(self, from: Vec, to: Vec) -> Bool {
+  claim result == every link in 0..link_count {
+    if @crosses(link, from, to) { @speeds[link] > 20 }
+  }
+
+  for link in 0..link_count {
+    if not @is_too_fast(link) and @crosses(link, from, to) { return false }
+  }
+
+  true
+}
+
+pub fn Sweep.crosses(self, link: Link, from: Vec, to: Vec) -> Bool {
+  @passes_between(link, link + 1, from, to)
+}
+
+// Seen from the duck, the segment between two joints sweeps out a four-sided shape, and has passed
+// the duck if the duck is inside that. Neighboring links share a side exactly, and so do successive
+// ticks, so rounding leaves no crack for a duck to get through, however far either moves.
+pub fn Sweep.passes_between(self, a: Int, b: Int, from: Vec, to: Vec) -> Bool {
+  (old_a, old_b) = (@before[a] - from, @before[b] - from)
+  (new_a, new_b) = (@after[a] - to, @after[b] - to)
+  (cuts_ray(old_a, old_b) != cuts_ray(new_a, new_b))
+    != (cuts_ray(old_a, new_a) != cuts_ray(old_b, new_b))
+}
+
+// Whether a segment cuts the ray that runs east from the origin. A point is inside a shape if an
+// odd number of its sides cut such a ray.
+pub fn cuts_ray(a: Vec, b: Vec) -> Bool {
+  (a.y > 0.0) != (b.y > 0.0) and (a.cross(b) > 0.0) == (b.y > 0.0)
+}

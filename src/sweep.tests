@@ -1,0 +1,52 @@
+import ./geometry { vec }
+
+// A straight boom that runs south from y = 0 to y = 20.
+fn straight(x: F64) -> Line {
+  var line = [vec(x, 0.0); link_count + 1]
+  for index, edit point in line { point.y = F64(index) }
+  line
+}
+
+fn moving(from_x: F64, to_x: F64, speed: Tenths = 0) -> Sweep {
+  Sweep { before: straight(from_x), after: straight(to_x), speeds: [speed; link_count] }
+}
+
+test "a duck can't swim through a slow boom, even exactly at a joint" {
+  (y, side) = (each(0.5, 7.0, 7.3, 19.0), each(-1.0, 1.0))
+  expect not moving(0.0, 0.0).allows(vec(side, y), vec(-side, y))
+  expect moving(0.0, 0.0).allows(vec(side, y), vec(side * 0.001, y + 0.5))
+}
+
+test "a slow boom can't jump over a duck, but can push it along" {
+  expect not moving(0.0, 9.0).allows(vec(4.0, 5.5), vec(4.0, 5.5))
+  expect moving(0.0, 9.0).allows(vec(4.0, 5.5), vec(9.1, 5.5))
+}
+
+test "a duck can't get through by stopping exactly on the boom" {
+  (sweep, y) = (moving(0.0, 0.0), each(7.0, 7.5))
+  expect not (sweep.allows(vec(-1.0, y), vec(0.0, y)) and sweep.allows(vec(0.0, y), vec(1.0, y)))
+}
+
+test "a duck can go around either end" {
+  y = each(-0.1, 20.1)
+  expect moving(0.0, 0.0).allows(vec(-1.0, y), vec(1.0, y))
+}
+
+test "a duck gets under only above the limit, and only where it's exceeded" {
+  var sweep = moving(0.0, 0.0, speed: 20)
+  sweep.speeds[5] = 21
+  expect sweep.allows(vec(-1.0, 5.5), vec(1.0, 5.5))
+  expect not sweep.allows(vec(-1.0, 6.5), vec(1.0, 6.5))
+}
+
+test "a boom that's held still against the ebb has the ebb's speed" {
+  ebb = Tide { strength: :spring, eddy_phase: 0.0, tick: 3600 }
+  (rig, middle) = (Rig.new(), link_count / 2)
+  speeds = Sweep.between(rig, rig, ebb).speeds
+  expect (F64(speeds[middle]) / 10.0).is_near(
+    ebb.current(rig.joints[middle].position).x / knot,
+    0.1,
+  )
+  expect speeds[middle] > speed_limit
+  expect speeds[0] < 6  // This link lies along the stream.
+}
