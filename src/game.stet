@@ -1,27 +1,26 @@
 // One round. It uses no ports, so the same seed and the same orders always play out the same way.
 import math { tau }
 import random
+import ./contact
 import ./drift
 import ./flock { Flock }
 import ./helm { Command }
 import ./rig { Hand, Rig }
+import ./sweep { Sweep }
 import ./tide { Strength, Tide }
 
 pub type Game {
   pub readonly tide: Tide,
   pub readonly rig: Rig,
   pub readonly flock: Flock,
+  pub readonly sweep: Sweep,  // how the boom moved in the last tick
   rng: random.Rng,
 }
 
 pub fn Game.new(strength: Strength, seed: Int) -> Game {
   var rng = random.new(seed)
-  Game {
-    tide: Tide { strength, eddy_phase: rng.float() * tau },
-    rig: Rig.new(),
-    flock: Flock.new(),
-    rng,
-  }
+  (water, rig) = (Tide { strength, eddy_phase: rng.float() * tau }, Rig.new())
+  Game { tide: water, rig, flock: Flock.new(), sweep: Sweep.between(rig, rig, water), rng }
 }
 
 pub fn Game.is_over(self) -> Bool {
@@ -38,6 +37,7 @@ pub fn Game.step(edit self) {
   }
 
   @tide.tick += 1
-  @rig = @rig.advanced(@tide)
-  @flock.move_to(drift.drifted(@flock.ducks, @tide, edit @rng))
+  outcome = contact.settle(@rig, @tide, @flock.ducks, drift.drifted(@flock.ducks, @tide, edit @rng))
+  (@rig, @sweep) = (outcome.rig, outcome.sweep)
+  @flock.move_to(outcome.motions)
 }

@@ -91,6 +91,17 @@ pub fn Rig.halted(self) -> Rig {
   Rig { ..self, joints: arrays.map(@joints, joint => Joint { position: joint.position }) }
 }
 
+// Puts a link back where it was earlier. A tug isn't held, even if the link ends at one.
+pub fn Rig.hold_link(edit self, link: Int, earlier: Rig) {
+  require 0 <= link < link_count
+
+  for index in link..=link + 1 {
+    if not is_tug(index) {
+      @joints[index] = Joint { position: earlier.joints[index].position }
+    }
+  }
+}
+
 // Moves each joint freely, corrects the positions, and takes the velocities from what's left.
 fn substep(edit joints: Chain, left: Helm, right: Helm, currents: [Vec]) {
   before = joints

@@ -1,0 +1,108 @@
+// Settles where the rig and the ducks end up when they meet. The physics here only proposes moves,
+// and `Sweep.allows` decides.
+import ./drift
+import ./flock { Duck, Motion }
+import ./geometry { Vec, distance, nearest_fraction }
+import ./rig { Rig, link_count }
+import ./sweep { Link, Sweep, point_on, speed_limit }
+import ./tide { Tide, tick_seconds }
+
+const standoff = 0.65  // A duck rests this far from the middle of the boom.
+const reach = 2.0      // A link that's farther than this from a duck doesn't push it.
+
+// Ducks go under at one of this many speeds, a tenth of a knot apart from the limit up. So a little
+// haste loses a few, and a lot loses them all.
+const buoyancies = 7
+
+pub data Outcome { rig: Rig, sweep: Sweep, motions: List<Motion> }
+
+// `wishes` has the motion that each duck would have if there were no boom.
+pub fn settle(rig: Rig, water: Tide, ducks: [Duck], wishes: [Motion]) -> Outcome {
+  require wishes.size == ducks.size
+  claim identical(result.sweep, Sweep.between(rig, result.rig, water))
+  claim obeys(result.sweep, ducks, result.motions)
+
+  // A fold of the boom can close on a duck and leave it nowhere to go. The fold then snags on the
+  // duck, until it opens or the tugs snatch it away at more than the limit.
+  var next = rig.advanced(water)
+  for _ in 0..link_count {
+    sweep = Sweep.between(rig, next, water)
+    motions = place_all(sweep, ducks, wishes) catch Pinched { position } {
+      for link in 0..link_count {
+        if sweep.crosses(link, position, position) { next.hold_link(link, rig) }
+      }
+
+      continue
+    }
+
+    return Outcome { rig: next, sweep, motions }
+  }
+
+  // If that isn't enough, the whole rig waits for a tick.
+  halted = rig.halted()
+  sweep = Sweep.between(rig, halted, water)
+  motions = place_all(sweep, ducks, wishes) catch _ { panic("a boom at rest pinches nothing") }
+  Outcome { rig: halted, sweep, motions }
+}
+
+pub spec fn obeys(sweep: Sweep, ducks: [Duck], motions: [Motion]) -> Bool {
+  motions.size == ducks.size and every index, duck in ducks {
+    if duck.fate is :afloat { sweep.allows(duck.motion.position, motions[index].position) }
+  }
+}
+
+type Pinched { position: Vec }
+
+fn place_all(sweep: Sweep, ducks: [Duck], wishes: [Motion]) -> List<Motion> {
+  require wishes.size == ducks.size
+  claim if succeeds { obeys(sweep, ducks, result) }
+
+  var motions = copy wishes
+  for index, duck in ducks {
+    if duck.fate is not :afloat { continue }
+    from = duck.motion.position
+    to = place(sweep, from, wishes[index].position, speed_limit + index % buoyancies)
+      else fail Pinched { position: from }
+    motions[index] = Motion { position: to, velocity: (to - from) / tick_seconds }
+  }
+
+  motions
+}
+
+// Tries the duck's own way, then riding along with a nearby link, and then staying put.
+fn place(sweep: Sweep, from: Vec, wish: Vec, holding_speed: Int) -> Vec? {
+  claim if result is some(to) { sweep.allows(from, to) }
+
+  eased = drift.off_land(fended_off(sweep, from, wish, holding_speed))
+  if sweep.allows(from, eased) { return eased }
+  for link in 0..link_count {
+    (touched, moved) = nearest_spot(sweep, link, from)
+    carried = drift.off_land(from + (moved - touched))
+    if distance(from, touched) < reach and sweep.allows(from, carried) { return carried }
+  }
+
+  if sweep.allows(from, from) { from } else { none }
+}
+
+// Keeps a duck clear of each link that's slow enough to hold it, on the side that it started.
+fn fended_off(sweep: Sweep, from: Vec, wish: Vec, holding_speed: Int) -> Vec {
+  var to = wish
+  for link in 0..link_count {
+    (touched, moved) = nearest_spot(sweep, link, from)
+    gap = distance(from, touched)
+    if gap >= reach or sweep.speeds[link] > holding_speed { continue }
+
+    // A duck that's too close is eased back out, since a jump would fling it.
+    outward = (from - touched).normalize_or_zero()
+    overlap = min(standoff, gap + 0.03) - (to - moved).dot(outward)
+    if overlap > 0.0 { to += outward * overlap }
+  }
+
+  to
+}
+
+// Returns the spot on a link that's nearest to a point, before the tick and after it.
+fn nearest_spot(sweep: Sweep, link: Link, point: Vec) -> (Vec, Vec) {
+  fraction = nearest_fraction(point, sweep.before[link], sweep.before[link + 1])
+  (point_on(sweep.before, link, fraction), point_on(sweep.after, link, fraction))
+}
