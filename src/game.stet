@@ -3,17 +3,24 @@ import math { tau }
 import random
 import ./contact
 import ./drift
-import ./flock { Flock }
+import ./flock { Flock, Motion }
+import ./geometry { Vec }
 import ./helm { Command }
-import ./rig { Hand, Rig }
+import ./rig { Hand, Rig, link_count }
 import ./sweep { Sweep }
 import ./tide { Strength, Tide }
+
+pub const splash_ticks = 14
+
+// Where and when a duck went under the boom.
+pub data Splash { position: Vec, tick: Size }
 
 pub type Game {
   pub readonly tide: Tide,
   pub readonly rig: Rig,
   pub readonly flock: Flock,
   pub readonly sweep: Sweep,  // how the boom moved in the last tick
+  pub readonly splashes: List<Splash> = [],
   rng: random.Rng,
 }
 
@@ -39,5 +46,23 @@ pub fn Game.step(edit self) {
   @tide.tick += 1
   outcome = contact.settle(@rig, @tide, @flock.ducks, drift.drifted(@flock.ducks, @tide, edit @rng))
   (@rig, @sweep) = (outcome.rig, outcome.sweep)
+  @splashes.retain(splash => @tide.tick - splash.tick < splash_ticks)
+  for position in slips(@sweep, @flock, outcome.motions) {
+    @splashes.push(Splash { position, tick: @tide.tick })
+  }
+
   @flock.move_to(outcome.motions)
+}
+
+// Returns where ducks went under the boom.
+fn slips(sweep: Sweep, flock: Flock, motions: [Motion]) -> List<Vec> {
+  var positions = List<Vec>()
+  for index, duck in flock.ducks {
+    (from, to) = (duck.motion.position, motions[index].position)
+    if duck.fate is :afloat and link_count.any_below(link => sweep.crosses(link, from, to)) {
+      positions.push(to)
+    }
+  }
+
+  positions
 }

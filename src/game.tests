@@ -19,3 +19,18 @@ test "a seed always plays out the same way, and another seed differently" {
 
   expect rounds[0] == rounds[1] and rounds[0] != rounds[2]
 }
+
+test "racing through a raft of ducks leaves splashes, which fade" {
+  var game = Game.new(:mean, 1), most = 0
+  for _ in 0..120 { game.step() }
+  for hand in Hand.all {
+    for _ in 0..3 { game.steer(hand, :east) }
+  }
+
+  for _ in 0..240 {
+    game.step()
+    most = max(most, game.splashes.size)
+  }
+
+  expect most >= 5 and game.splashes.is_empty()
+}

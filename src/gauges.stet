@@ -5,6 +5,7 @@ import ./flock { Flock }
 import ./helm { Helm, Notch }
 import ./rig { Hand, Rig, boom_length }
 import ./sprites { duck_color, hull_color }
+import ./sweep { Sweep, Tenths, speed_limit }
 import ./tide { Stage, Tide, knot }
 
 fn plain(text: Str) -> Run { Run { text } }
@@ -62,6 +63,34 @@ pub fn helm_gauge(hand: Hand, orders: Helm) -> List<Run> {
 fn notch_arrows(notch: Notch, backward: Str, forward: Str) -> Text {
   (if notch < 0 { backward } else { forward }).repeat(notch.abs())
 }
+
+const bar_cells = 15
+const tenths_per_cell = 2
+
+// The speed of the water against the fastest part of the boom, on a bar that's marked at the limit.
+pub fn speed_gauge(sweep: Sweep) -> List<Run> {
+  speed = sweep.top_speed()
+  (verdict, color) = speed_verdict(speed)
+  var bar = ""
+  for cell in 0..bar_cells {
+    if cell * tenths_per_cell == speed_limit { bar.add("┃") }
+    bar.add(if speed > cell * tenths_per_cell { "■" } else { "·" })
+  }
+
+  [
+    plain("Boom "),
+    bright("{knots(speed).pad_start(4)} kn {bar}", color),
+    plain(" Limit {knots(speed_limit)} kn "),
+    bright(verdict.pad_end(10), color),
+  ]
+}
+
+fn speed_verdict(speed: Tenths) -> (Str, Color) {
+  if speed > speed_limit { return ("TOO FAST", :red) }
+  if speed > speed_limit - 2 { ("easy now", :yellow) } else { ("", :green) }
+}
+
+fn knots(speed: Tenths) -> Text { "{speed / 10}.{speed % 10}" }
 
 pub fn mouth_gauge(rig: Rig) -> List<Run> {
   [plain("Mouth {rig.mouth().to_fixed(0).pad_start(2)}/{boom_length} m")]

@@ -2,13 +2,17 @@
 import math { tau }
 import extra/tui { Color }
 import ./flock { Duck }
+import ./game { Splash, splash_ticks }
 import ./geometry { Vec, vec }
 import ./helm { Helm }
 import ./picture { Cell, Picture }
 import ./rig { Hand, Rig, link_count }
+import ./sweep { Sweep, point_on }
 
 const duck_glyph = '2'
 pub const duck_color: Color = :numbered(226)
+const foam_color: Color = :numbered(231)
+const alarm_color: Color = :numbered(160)
 const boom_color: Color = :numbered(208)
 
 pub table hull_color(hand: Hand) -> Color {
@@ -35,11 +39,40 @@ pub fn draw_ducks(edit picture: Picture, ducks: [Duck]) {
   }
 }
 
-pub fn draw_boom(edit picture: Picture, rig: Rig) {
+// The boom breaks into foam wherever it's over the limit.
+pub fn draw_boom(edit picture: Picture, sweep: Sweep) {
   dots = (picture.scale * 6.0).ceil().to_int_clamped()
   for link in 0..link_count {
-    (from, to) = (rig.joints[link].position, rig.joints[link + 1].position)
-    for dot in 0..dots { picture.dot(from.mix(to, F64(dot) / F64(dots)), boom_color) }
+    for dot in 0..dots {
+      point = point_on(sweep.after, link, F64(dot) / F64(dots))
+      (column, row) = picture.locate(point)
+      is_on_ducks = picture.cell(column, row)?.background == duck_color
+      if sweep.is_too_fast(link) {
+        picture.mark(
+          column,
+          row,
+          '≈',
+          if is_on_ducks { alarm_color } else { foam_color },
+          bold: true,
+        )
+      } else {
+        picture.dot(point, if is_on_ducks { alarm_color } else { boom_color })
+      }
+    }
+  }
+}
+
+const bubbles = ['O', 'o', '°']
+
+pub fn draw_splashes(edit picture: Picture, splashes: [Splash], tick: Int) {
+  for splash in splashes {
+    (column, row) = picture.locate(splash.position)
+    picture.mark(
+      column,
+      row,
+      bubbles[(tick - splash.tick) * bubbles.size / splash_ticks],
+      foam_color,
+    )
   }
 }
 

@@ -37,7 +37,7 @@ pub fn show(edit app: App) {
 
   if ui.every("tick", tick) { app.game.step() }
   ui.styled_text(gauges.duck_gauge(app.game.flock) + gauges.tide_gauge(app.game.tide))
-  ui.styled_text(gauges.mouth_gauge(app.game.rig))
+  ui.styled_text(gauges.speed_gauge(app.game.sweep) + gauges.mouth_gauge(app.game.rig))
   ui.canvas((edit frame) => draw_scene(edit frame, app.game))
   ui.styled_text(
     gauges.helm_gauge(:left, app.game.rig.left)
@@ -65,7 +65,8 @@ fn draw_scene(edit frame: Frame, game: Game) {
   scenery.draw_bay(edit picture)
   scenery.draw_ripples(edit picture, game.tide)
   sprites.draw_ducks(edit picture, game.flock.ducks)
-  sprites.draw_boom(edit picture, game.rig)
+  sprites.draw_splashes(edit picture, game.splashes, game.tide.tick)
+  sprites.draw_boom(edit picture, game.sweep)
   for hand in Hand.all { sprites.draw_tug(edit picture, game.rig, hand) }
   picture.show(edit frame)
 }

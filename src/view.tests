@@ -63,6 +63,20 @@ test "spilled ducks are drawn and counted" {
   expect screen.lines()[2..23].sum(line => line.count("2")) >= 15
 }
 
+test "the limit is shown, and the gauge and the boom both warn when it's passed" {
+  var player = Player.new()
+  _ = player.press("dl")
+  gentle = player.wait(2s)
+  expect gentle.contains("Limit 2.0 kn")
+    and not gentle.contains("TOO FAST")
+    and not gentle.contains("≈")
+  _ = player.press("ddll")
+  eager = player.wait(2s)
+  expect eager.contains("┃■") and eager.contains("TOO FAST") and eager.contains("≈")
+  speed = player.app.game.sweep.top_speed()
+  expect eager.contains("Boom  {(F64(speed) / 10.0).to_fixed(1)} kn")
+}
+
 test "the tide and its clock are shown" {
   var player = Player.new()
   expect player.screen().contains("Flood ← 0.3 kn  3:00")
