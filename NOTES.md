@@ -2,7 +2,6 @@
 
 ## Open questions
 - SPEC.md counts every duck as afloat, penned or gone to sea, and doesn't mention those still in the container. Here a duck is counted from the moment that it spills.
-- "Its speed through the water" is taken as the speed at which water meets each link of the boom face on. Water that only slides along a link pulls nothing under. That's never more than the link's whole speed through the water, so the rule holds on either reading.
 
 ## Rules that must always hold
 1. A duck gets under the boom only at a spot that's moving through the water faster than the limit on the screen.

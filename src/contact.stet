@@ -2,9 +2,9 @@
 // and `Sweep.allows` decides.
 import ./drift
 import ./flock { Duck, Motion }
-import ./geometry { Vec, distance, nearest_fraction }
+import ./geometry { Vec, vec, distance, nearest_fraction }
 import ./rig { Rig, link_count }
-import ./sweep { Link, Sweep, point_on, speed_limit }
+import ./sweep { Link, Sweep, allows_rest, point_on, speed_limit }
 import ./tide { Tide, tick_seconds }
 
 const standoff = 0.65  // A duck rests this far from the middle of the boom.
@@ -13,6 +13,12 @@ const reach = 2.0      // A link that's farther than this from a duck doesn't pu
 // Ducks go under at one of this many speeds, a tenth of a knot apart from the limit up. So a little
 // haste loses a few, and a lot loses them all.
 const buoyancies = 7
+
+// A spiral of short moves in every direction, shortest first.
+const nudges = List.filled_by(64, index => {
+  angle = F64(index) * 2.4
+  vec(angle.cos(), angle.sin()) * (0.01 * F64(index + 1))
+})
 
 pub data Outcome { rig: Rig, sweep: Sweep, motions: List<Motion> }
 
@@ -28,8 +34,9 @@ pub fn settle(rig: Rig, water: Tide, ducks: [Duck], wishes: [Motion]) -> Outcome
   for _ in 0..link_count {
     sweep = Sweep.between(rig, next, water)
     motions = place_all(sweep, ducks, wishes) catch Pinched { position } {
+      shift = snag_shift(sweep, position)
       for link in 0..link_count {
-        if sweep.crosses(link, position, position) { next.hold_link(link, rig) }
+        if sweep.crosses(link, position, position + shift) { next.hold_link(link, rig, shift) }
       }
 
       continue
@@ -38,10 +45,14 @@ pub fn settle(rig: Rig, water: Tide, ducks: [Duck], wishes: [Motion]) -> Outcome
     return Outcome { rig: next, sweep, motions }
   }
 
-  // If that isn't enough, the whole rig waits for a tick.
+  // If that isn't enough, everything waits for a tick.
   halted = rig.halted()
   sweep = Sweep.between(rig, halted, water)
-  motions = place_all(sweep, ducks, wishes) catch _ { panic("a boom at rest pinches nothing") }
+  motions = ducks.map(duck => duck.motion)
+  prove every duck in ducks { sweep.allows(duck.motion.position, duck.motion.position) } by {
+    allows_rest(sweep, duck.motion.position)
+  }
+
   Outcome { rig: halted, sweep, motions }
 }
 
@@ -69,7 +80,8 @@ fn place_all(sweep: Sweep, ducks: [Duck], wishes: [Motion]) -> List<Motion> {
   motions
 }
 
-// Tries the duck's own way, then riding along with a nearby link, and then staying put.
+// Tries the duck's own way, then riding along with a nearby link, then any way out of a closing
+// fold, and then moving as a snag does.
 fn place(sweep: Sweep, from: Vec, wish: Vec, holding_speed: Int) -> Vec? {
   claim if result is some(to) { sweep.allows(from, to) }
 
@@ -81,7 +93,21 @@ fn place(sweep: Sweep, from: Vec, wish: Vec, holding_speed: Int) -> Vec? {
     if distance(from, touched) < reach and sweep.allows(from, carried) { return carried }
   }
 
-  if sweep.allows(from, from) { from } else { none }
+  for nudge in nudges {
+    squeezed = drift.off_land(from + nudge)
+    if sweep.allows(from, squeezed) { return squeezed }
+  }
+
+  snagged = drift.off_land(from + snag_shift(sweep, from))
+  if sweep.allows(from, snagged) { snagged } else { none }
+}
+
+// How far a snag at this point moves in the tick. One at a tug's stern goes along with the tug, or
+// else a single duck could stop a boat. Any other stays where it is.
+fn snag_shift(sweep: Sweep, point: Vec) -> Vec {
+  (left, right) = (distance(point, sweep.before[0]), distance(point, sweep.before[link_count]))
+  tug = if left < right { 0 } else { link_count }
+  if min(left, right) < reach { sweep.after[tug] - sweep.before[tug] } else { vec(0.0, 0.0) }
 }
 
 // Keeps a duck clear of each link that's slow enough to hold it, on the side that it started.

@@ -1,5 +1,4 @@
 import random
-import ./geometry { vec }
 import ./helm { Command }
 
 type Tow { rig: Rig, ducks: List<Duck>, rng: random.Rng }

@@ -34,3 +34,71 @@ test "racing through a raft of ducks leaves splashes, which fade" {
 
   expect most >= 5 and game.splashes.is_empty()
 }
+
+// A simple skipper, who runs out past the ducks, opens the mouth, tows home and waits to unload.
+type Leg = outward | opening | homeward | unloading
+
+fn Game.order_notches(edit self, hand: Hand, east: Int, south: Int) {
+  @steer(hand, :stop)
+  for _ in 0..east.abs() {
+    @steer(hand, if east < 0 { :west } else { :east })
+  }
+
+  for _ in 0..south.abs() {
+    @steer(hand, if south < 0 { :north } else { :south })
+  }
+}
+
+fn Game.follow_lanes(edit self, east: Int, middle: F64, mouth: F64) {
+  for hand, lane in Map.of_pairs([
+    (Hand.left, middle - mouth / 2.0),
+    (Hand.right, middle + mouth / 2.0),
+  ]) {
+    error = lane - @rig.tug(hand).position.y
+    @order_notches(
+      hand,
+      east,
+      if error.abs() < 1.5 {
+        0
+      } else {
+        error.sign().to_int_clamped() * if east == 0 { 2 } else { 1 }
+      },
+    )
+  }
+}
+
+fn penned_by_towing(strength: Strength, seed: Int, tow_notches: Int) -> Int {
+  var game = Game.new(strength, seed), leg = Leg.unloading, waited = 0
+  while not game.is_over() {
+    x = game.rig.tug(:left).position.x
+    waited += 1
+    next: Leg = match leg {
+      :outward if x > 68.0 => :opening
+      :opening if waited > 4 => :homeward
+      :homeward if x < 11.0 => :unloading
+      :unloading if waited > 10 => :outward
+      else => leg
+    }
+
+    if next != leg { (leg, waited) = (next, 0) }
+    match leg {
+      :outward => game.follow_lanes(3, 22.0, 6.0)
+      :opening => game.follow_lanes(0, 23.0, 22.0)
+      :homeward => game.follow_lanes(-tow_notches, 23.0, if x > 34.0 { 21.0 } else { 14.0 })
+      :unloading => game.follow_lanes(0, 22.0, 14.0)
+    }
+
+    for _ in 0..10 { game.step() }  // It takes half a second to react.
+  }
+
+  game.flock.tally().penned
+}
+
+test "careful towing pens many ducks, and beats both racing and dawdling" {
+  set_time_limit(120s)
+  strength = each(Strength.all)
+  careful = penned_by_towing(strength, 1, tow_notches: 2)
+  expect careful >= 80
+  expect penned_by_towing(strength, 1, tow_notches: 1) < careful
+  expect penned_by_towing(strength, 1, tow_notches: 3) < careful / 4
+}

@@ -10,7 +10,7 @@ pub type Notch = Int where -top_notch <= it <= top_notch
 pub type Command = north | south | west | east | stop
 
 // The speed through the water at each notch, for a tug that's towing nothing.
-const notch_speeds = [0.0, 2.0, 4.2, 7.0]
+const notch_speeds = [0.0, 1.6, 4.0, 7.0]
 
 // How quickly the hull settles to its ordered speed, and stops sliding sideways, in 1/s.
 const engine_response = 1.6

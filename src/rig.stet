@@ -91,13 +91,14 @@ pub fn Rig.halted(self) -> Rig {
   Rig { ..self, joints: arrays.map(@joints, joint => Joint { position: joint.position }) }
 }
 
-// Puts a link back where it was earlier. A tug isn't held, even if the link ends at one.
-pub fn Rig.hold_link(edit self, link: Int, earlier: Rig) {
+// Puts a link where it was earlier, plus a shift. A tug isn't held, even if the link ends at one.
+pub fn Rig.hold_link(edit self, link: Int, earlier: Rig, shift: Vec) {
   require 0 <= link < link_count
 
   for index in link..=link + 1 {
+    position = earlier.joints[index].position + shift
     if not is_tug(index) {
-      @joints[index] = Joint { position: earlier.joints[index].position }
+      @joints[index] = Joint { position, velocity: shift / tick_seconds }
     }
   }
 }

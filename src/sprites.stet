@@ -96,10 +96,10 @@ pub fn draw_tug(edit picture: Picture, rig: Rig, hand: Hand) {
   cell = Cell { glyph: hull_letter(hand), color: :numbered(16), background: color, bold: true }
 }
 
-// The hull is round at the stern, and tapers to the bow.
+// The hull is square at the stern, and tapers to the bow.
 fn is_on_hull(offset: Vec, orders: Helm) -> Bool {
   (ahead, abeam) = (offset.dot(orders.heading), offset.cross(orders.heading).abs())
-  -2.0 < ahead and abeam < min(1.6, min((3.2 - ahead) * 0.75, ahead + 2.8))
+  -1.7 < ahead and abeam < min(1.6, (3.3 - ahead) * 0.7)
 }
 
 const arrows = ['→', '↘', '↓', '↙', '←', '↖', '↑', '↗']

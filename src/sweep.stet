@@ -13,16 +13,20 @@ pub const speed_limit: Tenths = 20
 pub type Link = Int where 0 <= it < link_count
 pub type Line = [Vec; link_count + 1]
 
-// `speeds` says how fast the water meets each link, face on.
+// `speeds` says how fast the middle of each link moves through the water.
 pub data Sweep { before: Line, after: Line, speeds: [Tenths; link_count] }
 
 pub fn Sweep.between(before: Rig, after: Rig, water: Tide) -> Sweep {
+  claim every joint in 0..=link_count {
+    identical(result.before[joint], before.joints[joint].position)
+      and identical(result.after[joint], after.joints[joint].position)
+  }
+
   var sweep = Sweep { before: line_of(before), after: line_of(after), speeds: [0; link_count] }
   for link in 0..link_count {
     (from, to) = (point_on(sweep.before, link, 0.5), point_on(sweep.after, link, 0.5))
     through_water = (to - from) / tick_seconds - water.current(to)
-    tangent = (sweep.after[link + 1] - sweep.after[link]).normalize_or_zero()
-    tenths = through_water.cross(tangent).abs() / knot * 10.0
+    tenths = through_water.length() / knot * 10.0
     sweep.speeds[link] = tenths.round().to_int() else panic("the boom's speed isn't finite")
   }
 
@@ -50,6 +54,12 @@ pub fn Sweep.allows(self, from: Vec, to: Vec) -> Bool {
   }
 
   true
+}
+
+// When nothing moves, nothing crosses.
+pub proof fn allows_rest(sweep: Sweep, point: Vec) {
+  require every joint in 0..=link_count { identical(sweep.before[joint], sweep.after[joint]) }
+  claim sweep.allows(point, point)
 }
 
 pub fn Sweep.crosses(self, link: Link, from: Vec, to: Vec) -> Bool {

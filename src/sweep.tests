@@ -48,5 +48,4 @@ test "a boom that's held still against the ebb has the ebb's speed" {
     0.1,
   )
   expect speeds[middle] > speed_limit
-  expect speeds[0] < 6  // This link lies along the stream.
 }
