@@ -31,13 +31,45 @@ pub fn Game.new(strength: Strength, seed: Int) -> Game {
 }
 
 pub fn Game.is_over(self) -> Bool {
+  claim result
+    == (@tide.tick >= 3600
+      or (@flock.in_container == 0 and @flock.ducks.count(duck => duck.fate is :afloat) == 0))
+
   @tide.is_out() or (@flock.in_container == 0 and @flock.tally().afloat == 0)
 }
 
-pub fn Game.steer(edit self, hand: Hand, command: Command) { @rig.steer(hand, command) }
+pub fn Game.steer(edit self, hand: Hand, command: Command) {
+  // An order moves nothing by itself, so every crossing of the boom happens in `step`.
+  claim identical(@rig.joints, old @rig.joints) and identical(@flock, old @flock)
+
+  @rig.steer(hand, command)
+}
 
 // Plays one tick.
 pub fn Game.step(edit self) {
+  // A duck crosses the boom only where it's over the limit, by the speeds that are then shown.
+  claim if not (old self).is_over() {
+    identical(@sweep, Sweep.between(old @rig, @rig, @tide))
+      and every index, duck in old @flock.ducks {
+        if duck.fate is :afloat {
+          @sweep.allows(duck.motion.position, @flock.ducks[index].motion.position)
+        }
+      }
+  }
+
+  // A duck that's penned or gone to sea stays so.
+  claim @flock.ducks.size >= (old @flock.ducks).size
+  claim every index, duck in old @flock.ducks {
+    if duck.fate is not :afloat { @flock.ducks[index].fate == duck.fate }
+  }
+
+  // The tide waits for nobody, so every round ends.
+  claim if (old self).is_over() {
+    identical(self, old self)
+  } else {
+    @tide.tick == old @tide.tick + 1
+  }
+
   if @is_over() { return }
   if @flock.in_container > 0 and drift.leak(@tide, edit @rng) is some(motion) {
     @flock.spill(motion)
