@@ -1,6 +1,54 @@
-// The program's state. This module knows nothing about the screen.
+// A sitting: one round after another, and the best of them. This module knows nothing about the
+// screen.
 import ./game { Game }
+import ./helm { Command }
+import ./rig { Hand }
+import ./tide { Strength }
 
-pub data App { game: Game }
+pub type Phase = briefing | playing | paused | finished
 
-pub fn App.new(seed: Int) -> App { App { game: Game.new(:mean, seed) } }
+pub type App {
+  pub readonly phase: Phase = :briefing,
+  pub readonly game: Game,
+  pub readonly best: Map<Strength, Int> = Map(),  // the most ducks penned on each tide
+  seed: Int,
+}
+
+pub fn App.new(seed: Int) -> App { App { game: Game.new(:neap, seed), seed } }
+
+pub fn App.choose(edit self, strength: Strength) {
+  if @phase is :briefing { @game = Game.new(strength, @seed) }
+}
+
+// Moves on from whichever panel is showing.
+pub fn App.proceed(edit self) {
+  match @phase {
+    :briefing | :paused | :playing => @phase = :playing
+    :finished => @leave_round()
+  }
+}
+
+pub fn App.pause(edit self) {
+  if @phase is :playing { @phase = :paused }
+}
+
+// Goes back to the briefing, with new currents.
+pub fn App.leave_round(edit self) {
+  @seed = @seed +% 1
+  @game = Game.new(@game.tide.strength, @seed)
+  @phase = :briefing
+}
+
+pub fn App.steer(edit self, hand: Hand, command: Command) {
+  if @phase is :playing { @game.steer(hand, command) }
+}
+
+pub fn App.tick(edit self) {
+  if @phase is not :playing { return }
+  @game.step()
+  if @game.is_over() {
+    @phase = :finished
+    edit best = @best.get_or_insert(@game.tide.strength, 0)
+    best = max(best, @game.flock.tally().penned)
+  }
+}

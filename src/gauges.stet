@@ -8,9 +8,9 @@ import ./sprites { duck_color, hull_color }
 import ./sweep { Sweep, Tenths, speed_limit }
 import ./tide { Stage, Tide, knot }
 
-fn plain(text: Str) -> Run { Run { text } }
+pub fn plain(text: Str) -> Run { Run { text } }
 
-fn bright(text: Str, color: Color) -> Run { Run { text, style: Style { color, bold: true } } }
+pub fn bright(text: Str, color: Color) -> Run { Run { text, style: Style { color, bold: true } } }
 
 table stage_label(stage: Stage) -> (Str, Color) {
   :flood => ("Flood ←", :green)

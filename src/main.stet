@@ -11,7 +11,7 @@ import ./view
 
 // Steer two tugs and the boom between them, to gather rubber ducks before the ebb takes them.
 data Options {
-  seed: Int?,  // play the same tides and spills again
+  seed: Int?,  // start with the same currents each time
 }
 
 Options is cli.Cli { seed as "--seed N" }

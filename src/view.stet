@@ -1,10 +1,11 @@
 // What the screen shows, and what each key does.
 import extra/term_ui as ui
-import extra/tui { Frame, Key, Run }
+import extra/tui { Frame, Key }
 import ./app { App }
 import ./game { Game }
 import ./gauges
 import ./helm { Command }
+import ./panels
 import ./picture { Picture }
 import ./rig { Hand }
 import ./scenery
@@ -35,15 +36,22 @@ pub fn show(edit app: App) {
     true
   })
 
-  if ui.every("tick", tick) { app.game.step() }
-  ui.styled_text(gauges.duck_gauge(app.game.flock) + gauges.tide_gauge(app.game.tide))
-  ui.styled_text(gauges.speed_gauge(app.game.sweep) + gauges.mouth_gauge(app.game.rig))
-  ui.canvas((edit frame) => draw_scene(edit frame, app.game))
-  ui.styled_text(
-    gauges.helm_gauge(:left, app.game.rig.left)
-      + gauges.helm_gauge(:right, app.game.rig.right)
-      + [Run { text: "space stop both  q quit" }]
-  )
+  if app.phase is :playing and ui.every("tick", tick) { app.tick() }
+  show_round(app.game)
+  match app.phase {
+    :briefing => panels.briefing(app)
+    :playing => {}
+    :paused => panels.pause()
+    :finished => panels.score(app)
+  }
+}
+
+fn show_round(game: Game) {
+  ui.styled_text(gauges.duck_gauge(game.flock) + gauges.tide_gauge(game.tide))
+  ui.styled_text(gauges.speed_gauge(game.sweep) + gauges.mouth_gauge(game.rig))
+  ui.canvas((edit frame) => draw_scene(edit frame, game))
+  helms = Hand.all.flat_map(hand => gauges.helm_gauge(hand, game.rig.helm(hand)))
+  ui.styled_text(helms + [gauges.plain("e u stop one  Space stop both  p pause")])
 }
 
 // Caps Lock is beside the left hand's keys.
@@ -52,10 +60,17 @@ fn ignoring_case(key: Key) -> Key {
 }
 
 fn press(edit app: App, key: Key) {
-  if order_for(key) is some((hand, command)) { return app.game.steer(hand, command) }
-  match key {
-    :char(' ') => for hand in Hand.all { app.game.steer(hand, :stop) }
-    :char('q') => ui.quit()
+  if order_for(key) is some((hand, command)) { return app.steer(hand, command) }
+  match (app.phase, key) {
+    (:playing, :char(' ')) => for hand in Hand.all { app.steer(hand, :stop) }
+    // q is beside the left hand's keys, so one slip of a finger mustn't end the round.
+    (:playing, :char('p') | :char('q') | :escape) => app.pause()
+    (:paused, :char('p') | :escape) | (_, :enter) => app.proceed()
+    (:paused, :char('r')) => app.leave_round()
+    (_, :char('1')) => app.choose(:neap)
+    (_, :char('2')) => app.choose(:mean)
+    (_, :char('3')) => app.choose(:spring)
+    (_, :char('q')) => ui.quit()
     else => {}
   }
 }

@@ -2,8 +2,15 @@
 
 type Player { app: App, session: ui.Session }
 
-fn Player.new(size: (Int, Int) = (80, 24)) -> Player {
+fn Player.arriving(size: (Int, Int) = (80, 24)) -> Player {
   Player { app: App.new(1), session: ui.Session.new(size) }
+}
+
+// A player whose round has just begun.
+fn Player.new(size: (Int, Int) = (80, 24)) -> Player {
+  var player = Player.arriving(size)
+  _ = player.press("\r")
+  player
 }
 
 fn Player.screen(edit self) -> Text {
@@ -91,6 +98,55 @@ test "the whole bay is shown, from the pen to the sea" {
 
 test "a terminal of any size can be drawn on" {
   size = (each(0, 1, 7, 300), each(0, 1, 5, 90))
-  var player = Player.new(size)
-  expect player.screen().lines().size <= size.1
+  var player = Player.arriving(size)
+  for keys in ["", "\rddl", "p"] { expect player.press(keys).lines().size <= size.1 }
+}
+
+fn is_same(a: Game, b: Game) -> Bool { (a.tide, a.rig, a.flock) == (b.tide, b.rig, b.flock) }
+
+test "the briefing explains the keys, and the round waits for Enter" {
+  var player = Player.arriving()
+  _ = player.press("dl3")
+  screen = player.wait(1s)
+  expect ["w a s d", "i j k l", "slip underneath", "[3 Spring tide]", "cast off", "3:00"].all(
+    words => screen.contains(words)
+  )
+  expect not player.press("\r1").contains("cast off")
+  expect is_same(player.app.game, Game.new(:spring, 1))
+}
+
+test "nothing moves during a pause, and the round then carries on" {
+  var player = Player.new()
+  _ = player.press("dl")
+  _ = player.wait(1s)
+  before = player.app.game
+  expect player.press(each("p", "q", "\x1b")).contains("Paused")
+  _ = player.press("wi 2")
+  _ = player.wait(1s)
+  expect is_same(player.app.game, before)
+  _ = player.press(each("p", "\r", "\x1b"))
+  _ = player.wait(1s)
+  expect player.app.game.tide.tick == before.tide.tick + 20
+}
+
+test "one stray key can't quit or restart a round" {
+  var player = Player.new()
+  _ = player.wait(1s)
+  _ = player.press("rq")
+  expect not player.session.has_quit() and player.app.game.tide.tick == 20
+  expect player.press("r").contains("cast off") and player.app.game.tide.tick == 0
+  _ = player.press("q")
+  expect player.session.has_quit()
+}
+
+test "a round ends with its score, which steering keys don't dismiss" {
+  set_time_limit(120s)
+  var player = Player.new()
+  for _ in 0..3600 { player.app.tick() }
+  tally = player.app.game.flock.tally()
+  screen = player.press("wasd ijkl")
+  expect screen.contains("{tally.penned} of 200 penned")
+    and screen.contains("neap tide: {tally.penned}")
+  expect screen.contains("{tally.at_sea} gone to sea, {tally.afloat} still afloat")
+  expect player.press("\r").contains("To spill 200") and player.app.best[:neap] == tally.penned
 }

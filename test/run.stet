@@ -29,7 +29,12 @@ fn main() {
   :started(child) = exec.start(program, options) else panic("it didn't start")
   terminal = Exec.stream(child, :input) else panic("it has no terminal")
   var screen = tui.Pane.new(80, 24, 0)
-  wait_for(terminal, edit screen, "PEN")
+  wait_for(terminal, edit screen, "Two Tugs, Many Ducks")
+  terminal.add("\rdddlll".bytes)
+  wait_for(terminal, edit screen, "TOO FAST")
+  wait_for(terminal, edit screen, "Afloat 25")
+  terminal.add("q".bytes)
+  wait_for(terminal, edit screen, "Paused")
   terminal.add("q".bytes)
 
   // Read to the end, since it can't end while the terminal's buffer is full.

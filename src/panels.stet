@@ -1,0 +1,113 @@
+// The panels that lie over the bay before a round, during a pause and at the end.
+import extra/term_ui as ui
+import extra/tui { Run, Style }
+import ./app { App }
+import ./flock { cargo }
+import ./gauges { bright, plain }
+import ./sprites { duck_color, hull_color }
+import ./tide { Strength }
+
+const duck_picture = ["    ▄█▀█▄", "▄   ▀██▀ ", "████████▄", "▀██████▀ "]
+
+fn panel(title: Str, width: Size, children: fn()) {
+  ui.overlay(:center, width: :fixed(width), () => {
+    ui.panel(
+      title,
+      gap: 1,
+      padding: (2, 0),
+      border_style: Style { color: duck_color },
+      children: children,
+    )
+  })
+}
+
+fn beside_duck(children: fn()) {
+  ui.row(gap: 2, () => {
+    ui.column(
+      width: :fixed(9),
+      () => for line in duck_picture {
+        ui.label(line, style: Style { color: duck_color, bold: true })
+      },
+    )
+    ui.column(width: :fill, children: children)
+  })
+}
+
+fn key_hint(key: Str, action: Str) -> List<Run> { [bright(key, :cyan), plain(" {action}   ")] }
+
+fn controls() {
+  ui.column(() => {
+    ui.styled_text([
+      bright("Left tug   w a s d", hull_color(:left)),
+      plain("             e stops it"),
+    ])
+    ui.styled_text([
+      bright("Right tug  i j k l", hull_color(:right)),
+      plain(" or arrows   u stops it"),
+    ])
+    ui.text(
+      "Tap, don't hold. Each tap adds a notch of speed that way, and the tug keeps going. Two is safe for a straight tow."
+    )
+  })
+}
+
+pub fn briefing(app: App) {
+  panel("Two Tugs, Many Ducks", 66, () => {
+    beside_duck(
+      () => ui.text(
+        "A cracked container is spilling {cargo} rubber ducks. Get behind them, and tow them into the harbor before the ebb takes them. Wherever the boom goes over its speed limit, they slip underneath."
+      )
+    )
+    controls()
+    ui.styled_text(Strength.all.flat_map(strength => tide_choice(strength, app)))
+    ui.styled_text(
+      key_hint("Enter", "cast off") + key_hint("1 2 3", "choose the tide") + key_hint("q", "quit")
+    )
+  })
+}
+
+fn tide_choice(strength: Strength, app: App) -> List<Run> {
+  is_chosen = strength == app.game.tide.strength
+  title = "{Int(strength) + 1} {strength.title}"
+  [
+    Run {
+      text: if is_chosen { "[{title}]" } else { " {title} " },
+      style: Style { reverse: is_chosen },
+    },
+    plain("  "),
+  ]
+}
+
+pub fn pause() {
+  panel("Paused", 66, () => {
+    controls()
+    ui.styled_text(
+      key_hint("Enter", "carry on") + key_hint("r", "start again") + key_hint("q", "quit")
+    )
+  })
+}
+
+table rating(penned: Int) -> (Str, Str) {
+  0..=19    => ("☆☆☆", "The sea thanks you for the ducks.")
+  20..=59   => ("☆☆☆", "Enough for a bath.")
+  60..=109  => ("★☆☆", "A fair day's towing.")
+  110..=159 => ("★★☆", "The harbor master is impressed.")
+  else      => ("★★★", "All your ducks in a row!")
+}
+
+pub fn score(app: App) {
+  tally = app.game.flock.tally()
+  (stars, remark) = rating(tally.penned)
+  strength = app.game.tide.strength
+  best = app.best.get(strength) else panic("a finished round is recorded")
+  panel(if app.game.tide.is_out() { "Low water" } else { "The bay is clear" }, 56, () => {
+    beside_duck(() => {
+      ui.styled_text([bright("{stars} ", duck_color), plain(remark)])
+      ui.styled_text([bright("{tally.penned} of {cargo} penned", :green)])
+      ui.text("{tally.at_sea} gone to sea, {tally.afloat} still afloat")
+      ui.text("Your best on a {strength.name} tide: {best}")
+    })
+
+    ui.styled_text(key_hint("Enter", "next tide") + key_hint("q", "quit"))
+  })
+}
