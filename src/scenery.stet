@@ -12,7 +12,7 @@ fn is_beach(point: Vec) -> Bool { point.x > bay.harbor_mouth_x and bay.clearance
 
 fn ground_color(point: Vec, ground: Ground) -> Color {
   match ground {
-    :shore => if is_beach(point) { :numbered(180) } else { :numbered(65) }
+    :shore => if is_beach(point) { :numbered(186) } else { :numbered(65) }
     :quay => :numbered(245)
     :container => :numbered(130)
   }
@@ -24,16 +24,17 @@ table ground_texture(ground: Ground) -> (Char, Color) {
   :container => ('║', :numbered(52))
 }
 
-// The water pales in the shallows and the harbor, and darkens toward the sea.
+// The water pales in the shallows and the harbor, and darkens toward the sea. The open water has
+// hues that become blue on a terminal with 16 colors, since ducks are hard to see on cyan.
 fn water_color(point: Vec) -> Color {
   if bay.is_in_pen(point) { return :numbered(30) }
   shallow = max(1.0 - bay.clearance(point) / 4.0, (bay.harbor_mouth_x + 2.0 - point.x) / 8.0)
   deep = (point.x - bay.width + 16.0) / 16.0
-  light = shallow.clamp(0.0, 1.0) * 18.0 - deep.clamp(0.0, 1.0) * 36.0
+  light = shallow.clamp(0.0, 1.0) * 8.0 - deep.clamp(0.0, 1.0) * 20.0
   :rgb(
     0,
-    u8((90.0 + light).to_int_clamped(0, 255)),
-    u8((135.0 + light / 2.0).to_int_clamped(0, 255)),
+    u8((62.0 + light).to_int_clamped(0, 255)),
+    u8((140.0 + light * 2.5).to_int_clamped(0, 255)),
   )
 }
 

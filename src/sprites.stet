@@ -13,7 +13,7 @@ const duck_glyph = '2'
 pub const duck_color: Color = :numbered(226)
 const foam_color: Color = :numbered(231)
 const alarm_color: Color = :numbered(160)
-const boom_color: Color = :numbered(208)
+const boom_color: Color = :numbered(209)
 
 pub table hull_color(hand: Hand) -> Color {
   :left  => :numbered(210)
@@ -32,7 +32,7 @@ pub fn draw_ducks(edit picture: Picture, ducks: [Duck]) {
     (column, row) = picture.locate(duck.motion.position)
     edit cell = picture.cell(column, row) else continue
     cell = if cell.glyph == duck_glyph {
-      Cell { glyph: duck_glyph, color: :numbered(130), background: duck_color, bold: true }
+      Cell { glyph: duck_glyph, color: :numbered(88), background: duck_color, bold: true }
     } else {
       Cell { glyph: duck_glyph, color: duck_color, background: cell.background, bold: true }
     }
