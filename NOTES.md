@@ -11,3 +11,12 @@
 5. Each hand's keys steer only that hand's tug.
 6. Tugs and ducks stay off the land.
 7. Every round ends, and careful towing pens more ducks than racing or doing nothing.
+
+## Other rules
+- The boom's speed is measured at the middle of each of its 20 links, to the nearest tenth of a knot. The gauge shows the fastest link. Exactly 2.0 holds every duck.
+- Over the limit, ducks go under by degrees: a few at 2.1 knots, and all of them from 2.7.
+- A round ends at low water, or sooner if the container is empty and no duck is afloat. Ducks that are left at low water stay counted as afloat, and score nothing.
+- The container spills 25 ducks every 15 seconds until it's empty.
+- A stopped tug drifts with the water. Tugs and the boom can't enter the pen or leave the bay, and hitting land does no damage.
+- Tugs bump each other, but pass over ducks and over the boom. A duck that's caught in a tangle snags the boom, which may stretch for a moment.
+- 60, 110 and 160 penned ducks earn one, two and three stars. The best score on each tide lasts until the program ends, and nothing is saved.
