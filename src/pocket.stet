@@ -33,8 +33,5 @@ proof fn only_the_ends_count(sweep: Sweep, from: Vec, to: Vec, links: Int) {
     == (cuts_ray(sweep.before[0] - from, sweep.after[0] - to)
       != cuts_ray(sweep.before[links] - from, sweep.after[links] - to))
 
-  if links > 0 {
-    only_the_ends_count(sweep, from, to, links - 1)
-    prove not sweep.crosses(links - 1, from, to)
-  }
+  if links > 0 { only_the_ends_count(sweep, from, to, links - 1) }
 }
