@@ -1,5 +1,4 @@
 // The two tugs and the boom between them: a chain of stiff links, with a tug as each end joint.
-import arrays
 import math
 import ./bay
 import ./geometry { Vec, vec, distance }
@@ -88,7 +87,9 @@ pub fn Rig.advanced(self, water: Tide) -> Rig {
 
 // Returns the rig where it is, at rest.
 pub fn Rig.halted(self) -> Rig {
-  Rig { ..self, joints: arrays.map(@joints, joint => Joint { position: joint.position }) }
+  var joints = @joints
+  for edit joint in joints { joint.velocity = vec(0.0, 0.0) }
+  Rig { ..self, joints }
 }
 
 // Puts a link where it was earlier, plus a shift. A tug isn't held, even if the link ends at one.

@@ -1,6 +1,5 @@
 // The boom's movement over one tick, and the rule for when a duck may cross it.
-import arrays
-import ./geometry { Vec }
+import ./geometry { Vec, vec }
 import ./rig { Rig, link_count }
 import ./tide { Tide, knot, tick_seconds }
 
@@ -33,7 +32,11 @@ pub fn Sweep.between(before: Rig, after: Rig, water: Tide) -> Sweep {
   sweep
 }
 
-pub fn line_of(rig: Rig) -> Line { arrays.map(rig.joints, joint => joint.position) }
+fn line_of(rig: Rig) -> Line {
+  var line = [vec(0.0, 0.0); link_count + 1]
+  for index, joint in rig.joints { line[index] = joint.position }
+  line
+}
 
 pub fn point_on(line: Line, link: Link, fraction: F64) -> Vec {
   line[link].mix(line[link + 1], fraction)

@@ -1,5 +1,3 @@
-import ./geometry { vec }
-
 // A straight boom that runs south from y = 0 to y = 20.
 fn straight(x: F64) -> Line {
   var line = [vec(x, 0.0); link_count + 1]
