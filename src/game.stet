@@ -1,6 +1,7 @@
 // One round. It uses no ports, so the same seed and the same orders always play out the same way.
 import math { tau }
 import random
+import ./bay
 import ./contact
 import ./drift
 import ./flock { Flock, Motion }
@@ -55,6 +56,11 @@ pub fn Game.step(edit self) {
           @sweep.allows(duck.motion.position, @flock.ducks[index].motion.position)
         }
       }
+  }
+
+  // So does one that has only just spilled.
+  claim every index in (old @flock.ducks).size..@flock.ducks.size {
+    @sweep.allows(bay.crack, @flock.ducks[index].motion.position)
   }
 
   // A duck that's penned or gone to sea stays so.

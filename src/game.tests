@@ -1,5 +1,3 @@
-import ./bay
-
 test "left alone, the container empties and the ebb takes nearly every duck" {
   var game = Game.new(each(Strength.all), 5)
   while not game.is_over() {
