@@ -41,10 +41,11 @@ It's best at 80 by 24 or larger, with 256 colors, and scales to fit the terminal
 | Left tug | `w` `a` `s` `d` | `e` |
 | Right tug | `i` `j` `k` `l`, or the arrows | `u` |
 
-Tap the keys, and don't hold them. Each tap adds a notch of speed that way, up to three, and the tug keeps going. Space stops both tugs. `p`, Esc or `q` pauses, and from there `q` quits and `r` starts again. Before a round, `1`, `2` and `3` choose a stronger or weaker ebb.
+Tap the keys, and don't hold them. Each tap adds a notch of speed that way, up to three, and the tug keeps going. On a slanting course the larger of its two orders sets the speed, and the arrows off its bow show that. Space stops both tugs. `p`, Esc or `q` pauses, and from there `q` quits and `r` starts again. Before a round, `1`, `2` and `3` choose a stronger or weaker ebb.
 
 - Each `2` is a duck. Run out past them, open the mouth, and tow home. A wide mouth gathers more, but slows the tugs.
-- Two notches is safe in a straight line. Wherever the boom goes over 2.0 knots through the water it turns to foam (`≈`), and ducks start to slip under.
+- Two notches is safe for a straight tow in open water, on any heading, with the boom trailing behind. Watch the gauge when you turn, brush the land or enter the harbor, where the boom can move faster through the water than the tugs do.
+- Wherever the boom goes over 2.0 knots through the water it turns to foam (`≈`), and ducks start to slip under.
 - Bring the tugs up to the net and wait a moment. The harbor draws the load into the pen.
 
 ## What's proved

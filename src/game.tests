@@ -1,3 +1,10 @@
+import ./staging { order_notches }
+
+// Returns a round that has reached this state, for tests that can't wait to steer there.
+pub fn staged(water: Tide, rig: Rig, flock: Flock) -> Game {
+  Game { tide: water, rig, flock, sweep: Sweep.between(rig, rig, water), rng: random.new(1) }
+}
+
 test "left alone, the container empties and the ebb takes nearly every duck" {
   var game = Game.new(each(Strength.all), 5)
   while not game.is_over() {
@@ -36,24 +43,14 @@ test "racing through a raft of ducks leaves splashes, which fade" {
 // A simple skipper, who runs out past the ducks, opens the mouth, tows home and waits to unload.
 type Leg = outward | opening | homeward | unloading
 
-fn Game.order_notches(edit self, hand: Hand, east: Int, south: Int) {
-  @steer(hand, :stop)
-  for _ in 0..east.abs() {
-    @steer(hand, if east < 0 { :west } else { :east })
-  }
-
-  for _ in 0..south.abs() {
-    @steer(hand, if south < 0 { :north } else { :south })
-  }
-}
-
 fn Game.follow_lanes(edit self, east: Int, middle: F64, mouth: F64) {
   for hand, lane in Map.of_pairs([
     (Hand.left, middle - mouth / 2.0),
     (Hand.right, middle + mouth / 2.0),
   ]) {
     error = lane - @rig.tug(hand).position.y
-    @order_notches(
+    order_notches(
+      edit self,
       hand,
       east,
       if error.abs() < 1.5 {

@@ -9,8 +9,9 @@ pub const top_notch = 3
 pub type Notch = Int where -top_notch <= it <= top_notch
 pub type Command = north | south | west | east | stop
 
-// The speed through the water at each notch, for a tug that's towing nothing.
-const notch_speeds = [0.0, 1.6, 4.0, 7.0]
+// The speed through the water at each notch, for a tug that's towing nothing. Two notches is
+// well under the boom's limit of 4.0, since an eddy can add to the speed of a narrow pocket.
+const notch_speeds = [0.0, 1.6, 3.3, 7.0]
 
 // How quickly the hull settles to its ordered speed, and stops sliding sideways, in 1/s.
 const engine_response = 1.6
@@ -35,7 +36,14 @@ pub fn Helm.is_stopped(self) -> Bool { @east == 0 and @south == 0 }
 
 fn notch_speed(notch: Notch) -> F64 { notch_speeds[notch.abs()] * F64(notch.sign()) }
 
-fn Helm.ordered_velocity(self) -> Vec { vec(notch_speed(@east), notch_speed(@south)) }
+// How many notches of speed are ordered, which is the number of arrows off the tug's bow.
+pub fn Helm.notches(self) -> Int { max(@east.abs(), @south.abs()) }
+
+// The two orders set the course between them, but only the larger sets the speed. Otherwise two
+// notches would be too fast on a diagonal.
+fn Helm.ordered_velocity(self) -> Vec {
+  vec(notch_speed(@east), notch_speed(@south)).normalize_or_zero() * notch_speeds[@notches()]
+}
 
 // The acceleration of a tug that's moving through the water at this velocity.
 pub fn Helm.acceleration(self, through_water: Vec) -> Vec {
@@ -57,4 +65,10 @@ test "a tug that stops keeps its heading" {
   helm.obey(:south)
   helm.obey(:stop)
   expect helm.is_stopped() and helm.heading == vec(0.0, 1.0)
+}
+
+test "a notch is the same speed on every heading" {
+  helm = Helm { east: each(-3..=3), south: each(-3..=3) }
+  arrows = max(helm.east.abs(), helm.south.abs())
+  expect helm.ordered_velocity().length().is_near([0.0, 1.6, 3.3, 7.0][arrows], 1e-9)
 }

@@ -68,3 +68,18 @@ test "whatever the orders, the rig stays afloat and in one piece" (
     }
   }
 }
+
+// Returns a rig that's adrift, with its boom in an arc behind the middle of its mouth.
+pub fn laid_out(middle: Vec, facing: Vec, mouth: F64, water: Tide) -> Rig {
+  var half_angle = math.pi
+  while half_angle.sin() / half_angle * boom_length < mouth { half_angle -= 0.001 }
+  radius = boom_length / 2.0 / half_angle
+  var joints = Rig.new().joints
+  for index, edit joint in joints {
+    angle = half_angle * (F64(index * 2) / F64(link_count) - 1.0)
+    position = middle + facing.rotate(vec(half_angle.cos() - angle.cos(), angle.sin()) * radius)
+    joint = Joint { position, velocity: water.current(position) }
+  }
+
+  Rig { joints, left: Helm {}, right: Helm {} }
+}

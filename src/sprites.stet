@@ -81,7 +81,7 @@ pub fn draw_tug(edit picture: Picture, rig: Rig, hand: Hand) {
   color = hull_color(hand)
 
   // One arrow stands off the bow for each notch of speed.
-  for notch in 0..max(orders.east.abs(), orders.south.abs()) {
+  for notch in 0..orders.notches() {
     cell_span = 1.0 / max(orders.heading.x.abs(), orders.heading.y.abs() / 2.0) / picture.scale
     (column, row) = picture.locate(middle + orders.heading * (3.2 + F64(notch) * cell_span))
     picture.mark(column, row, arrow(orders.heading), color)

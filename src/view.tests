@@ -84,6 +84,12 @@ test "the limit is shown, and the gauge and the boom both warn when it's passed"
   expect eager.contains("Boom  {(F64(speed) / 10.0).to_fixed(1)} kn")
 }
 
+test "two notches on a diagonal doesn't trip the gauge" {
+  var player = Player.new()
+  _ = player.press(each("ddllsskk", "ddllwwii"))
+  for _ in 0..60 { expect not player.wait(tick).contains("TOO FAST") }
+}
+
 test "the tide and its clock are shown" {
   var player = Player.new()
   expect player.screen().contains("Flood ← 0.3 kn  3:00")
@@ -111,6 +117,7 @@ test "the briefing explains the keys, and the round waits for Enter" {
   expect ["w a s d", "i j k l", "slip underneath", "[3 Spring tide]", "cast off", "3:00"].all(
     words => screen.contains(words)
   )
+  expect screen.contains("open water, with the boom trailing behind.")
   expect not player.press("\r1").contains("cast off")
   expect is_same(player.app.game, Game.new(:spring, 1))
 }

@@ -1,0 +1,60 @@
+// The briefing and README.md say that two notches is safe for a straight tow in open water, with
+// the boom trailing behind. These tests hold them to it.
+import math { pi }
+import ./bay
+import ./game { Game }
+import ./geometry { vec }
+import ./rig { Hand, laid_out }
+import ./staging { encloses, order_notches, with_load }
+import ./tide { Tide }
+
+// Every order, east and south, that puts two arrows off the bow.
+const two_notches = List
+  .filled_by(25, index => (index % 5 - 2, index / 5 - 2))
+  .filter(((east, south)) => east.abs() == 2 or south.abs() == 2)
+
+expect two_notches.size == 16
+
+const flood = Tide { strength: :neap, eddy_phase: 0.0, tick: 0 }
+const slack = Tide { strength: :mean, eddy_phase: 2.0, tick: 1100 }
+const ebb = Tide { strength: :spring, eddy_phase: 4.0, tick: 2400 }
+
+// Whether nothing is touching the land, or has reached the harbor's shelter or the edge of the map.
+fn is_in_open_water(game: Game) -> Bool {
+  game.rig.joints.all(
+    joint => bay.clearance(joint.position) > 1.6 and 24.0 < joint.position.x < 78.0
+  )
+}
+
+// Tows a load until the open water runs out, and checks the gauge on every tick. The pocket starts
+// `skew` radians off from dead astern.
+fn tow_safely(orders: (Int, Int), mouth: F64, skew: F64, water: Tide, load: Int) -> Game {
+  heading = vec(F64(orders.0), F64(orders.1)).normalize_or_zero()
+  middle = vec(51.0 - heading.x * 12.0, 23.0 - heading.y)
+  facing = heading.rotate(vec(skew.cos(), skew.sin()))
+  var game = with_load(water, laid_out(middle, facing, mouth, water), load), top = 0
+  for hand in Hand.all { order_notches(edit game, hand, orders.0, orders.1) }
+  while is_in_open_water(game) and game.tide.tick < water.tick + 300 {
+    game.step()
+    top = max(top, game.sweep.top_speed())
+  }
+
+  expect top <= 20
+  expect top >= 13 and game.tide.tick >= water.tick + 30  // Otherwise it never got under way.
+  game
+}
+
+test "two notches stays within the limit on every heading, with any mouth and at any tide" {
+  set_time_limit(120s)
+  orders = each(two_notches)
+  for mouth in [3.0, 8.0, 16.0, 22.0] {
+    for water in [flood, slack, ebb] { _ = tow_safely(orders, mouth, 0.0, water, load: 0) }
+    for skew in [-pi / 4.0, pi / 4.0] { _ = tow_safely(orders, mouth, skew, slack, load: 0) }
+  }
+}
+
+test "a load that's towed at two notches is all kept, on every heading" {
+  set_time_limit(120s)
+  game = tow_safely(each(two_notches), each(6.0, 16.0), 0.0, slack, load: 25)
+  expect game.flock.ducks[..25].all(duck => encloses(game.rig, duck.motion.position))
+}

@@ -1,0 +1,44 @@
+// Helpers for tests that begin in the middle of a tow.
+import math { pi }
+import ./flock { Flock, Motion }
+import ./game { Game, staged }
+import ./geometry { Vec, vec }
+import ./rig { Hand, Rig, link_count }
+import ./tide { Tide }
+
+pub fn order_notches(edit game: Game, hand: Hand, east: Int, south: Int) {
+  game.steer(hand, :stop)
+  for _ in 0..east.abs() {
+    game.steer(hand, if east < 0 { :west } else { :east })
+  }
+
+  for _ in 0..south.abs() {
+    game.steer(hand, if south < 0 { :north } else { :south })
+  }
+}
+
+// Returns a round whose first `load` ducks are packed in a spiral, in the middle of the pocket.
+pub fn with_load(water: Tide, rig: Rig, load: Int) -> Game {
+  mouth = rig.tug(:left).position.mix(rig.tug(:right).position, 0.5)
+  middle = mouth.mix(rig.joints[link_count / 2].position, 0.55)
+  var flock = Flock.new()
+  for index in 0..load {
+    angle = F64(index) * 2.4
+    position = middle + vec(angle.cos(), angle.sin()) * 3.0 * (F64(index) / F64(load)).sqrt()
+    flock.spill(Motion { position, velocity: water.current(position) })
+  }
+
+  staged(water, rig, flock)
+}
+
+// Whether the boom and its mouth go all the way around a point.
+pub fn encloses(rig: Rig, point: Vec) -> Bool {
+  var angle = 0.0
+  for index, joint in rig.joints {
+    (from, to) =
+      (joint.position - point, rig.joints[(index + 1) % rig.joints.size].position - point)
+    angle += from.cross(to).atan2(from.dot(to))
+  }
+
+  angle.abs() > pi
+}
