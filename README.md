@@ -53,7 +53,7 @@ Tap the keys, and don't hold them. Each tap adds a notch of speed that way, up t
 - The tugs are never more than the boom's 26 m apart.
 - Every duck that has spilled is counted once, as afloat, penned or gone to sea, and those and the ones in the container always make 200.
 - A duck that's penned or gone to sea stays so.
-- An order to one tug doesn't change the other's orders.
+- An order moves its own tug's orders one notch, or stops it, and doesn't change the other's. During a round, only a hand's own keys and Space give its tug orders. They stand through a pause and through every tick, even one that's snagged or refused.
 - A round is over after at most 3,600 ticks, which is three minutes.
 
 The first two hold because they're checked on every tick: the physics proposes moves, and one that would break a rule is refused.

@@ -2,7 +2,7 @@
 // screen.
 import ./game { Game }
 import ./helm { Command }
-import ./rig { Hand }
+import ./rig { Hand, has_same_orders, only_one_obeyed }
 import ./tide { Strength }
 
 pub type Phase = briefing | playing | paused | finished
@@ -40,10 +40,18 @@ pub fn App.leave_round(edit self) {
 }
 
 pub fn App.steer(edit self, hand: Hand, command: Command) {
+  claim if old @phase is :playing {
+    only_one_obeyed(old @game.rig, @game.rig, hand, command)
+  } else {
+    identical(self, old self)
+  }
+
   if @phase is :playing { @game.steer(hand, command) }
 }
 
 pub fn App.tick(edit self) {
+  claim has_same_orders(@game.rig, old @game.rig)
+
   if @phase is not :playing { return }
   @game.step()
   if @game.is_over() {

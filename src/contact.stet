@@ -3,7 +3,7 @@
 import ./drift
 import ./flock { Duck, Motion }
 import ./geometry { Vec, vec, distance, nearest_fraction }
-import ./rig { Rig, link_count }
+import ./rig { Rig, has_same_orders, link_count }
 import ./sweep { Link, Sweep, allows_rest, point_on, speed_limit }
 import ./tide { Tide, tick_seconds }
 
@@ -27,6 +27,7 @@ pub fn settle(rig: Rig, water: Tide, ducks: [Duck], wishes: [Motion]) -> Outcome
   require wishes.size == ducks.size
   claim identical(result.sweep, Sweep.between(rig, result.rig, water))
   claim obeys(result.sweep, ducks, result.motions)
+  claim has_same_orders(result.rig, rig)  // even if the boom snags, or the tick is refused
 
   // A fold of the boom can close on a duck and leave it nowhere to go. The fold then snags on the
   // duck, until it opens or the tugs snatch it away at more than the limit.

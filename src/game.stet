@@ -7,7 +7,7 @@ import ./drift
 import ./flock { Flock, Motion }
 import ./geometry { Vec }
 import ./helm { Command }
-import ./rig { Hand, Rig, link_count }
+import ./rig { Hand, Rig, has_same_orders, link_count, only_one_obeyed }
 import ./sweep { Sweep }
 import ./tide { Strength, Tide }
 
@@ -41,7 +41,8 @@ pub fn Game.is_over(self) -> Bool {
 
 pub fn Game.steer(edit self, hand: Hand, command: Command) {
   // An order moves nothing by itself, so every crossing of the boom happens in `step`.
-  claim identical(@rig.joints, old @rig.joints) and identical(@flock, old @flock)
+  claim identical(@rig.joints, old @rig.joints) and identical(self, Game { ..old self, rig: @rig })
+  claim only_one_obeyed(old @rig, @rig, hand, command)
 
   @rig.steer(hand, command)
 }
@@ -68,6 +69,9 @@ pub fn Game.step(edit self) {
   claim every index, duck in old @flock.ducks {
     if duck.fate is not :afloat { @flock.ducks[index].fate == duck.fate }
   }
+
+  // Both tugs' orders stand.
+  claim has_same_orders(@rig, old @rig)
 
   // The tide waits for nobody, so every round ends.
   claim if (old self).is_over() {

@@ -20,7 +20,22 @@ const keel_response = 7.0
 // `east` and `south` are negative for west and north. `heading` is where the bow points.
 pub data Helm { east: Notch = 0, south: Notch = 0, heading: Vec = vec(1.0, 0.0) }
 
+// Whether a command has moved an order one notch its own way, as far as there's room, or stopped
+// it.
+pub spec fn has_obeyed(before: Helm, after: Helm, command: Command) -> Bool {
+  (east, south) = (after.east - before.east, after.south - before.south)
+  match command {
+    :north => east == 0 and south == if before.south == -3 { 0 } else { -1 }
+    :south => east == 0 and south == if before.south == 3 { 0 } else { 1 }
+    :west => south == 0 and east == if before.east == -3 { 0 } else { -1 }
+    :east => south == 0 and east == if before.east == 3 { 0 } else { 1 }
+    :stop => after.east == 0 and after.south == 0
+  }
+}
+
 pub fn Helm.obey(edit self, command: Command) {
+  claim has_obeyed(old self, self, command)
+
   match command {
     :north => @south = max(@south - 1, -top_notch)
     :south => @south = min(@south + 1, top_notch)

@@ -2,7 +2,7 @@
 import math
 import ./bay
 import ./geometry { Vec, vec, distance }
-import ./helm { Command, Helm }
+import ./helm { Command, Helm, has_obeyed }
 import ./tide { Tide, tick_seconds }
 
 pub const boom_length = 26.0
@@ -61,9 +61,20 @@ pub fn Rig.helm(self, hand: Hand) -> Helm {
 
 pub fn Rig.mouth(self) -> F64 { distance(@tug(:left).position, @tug(:right).position) }
 
+// Whether one tug has taken an order, and the other's orders are as they were.
+pub spec fn only_one_obeyed(before: Rig, after: Rig, hand: Hand, command: Command) -> Bool {
+  match hand {
+    :left => has_obeyed(before.left, after.left, command) and identical(after.right, before.right)
+    :right => has_obeyed(before.right, after.right, command) and identical(after.left, before.left)
+  }
+}
+
+pub spec fn has_same_orders(a: Rig, b: Rig) -> Bool {
+  identical(a.left, b.left) and identical(a.right, b.right)
+}
+
 pub fn Rig.steer(edit self, hand: Hand, command: Command) {
-  // An order to one tug leaves the other's alone.
-  claim if hand is :left { identical(@right, old @right) } else { identical(@left, old @left) }
+  claim only_one_obeyed(old self, self, hand, command)
 
   match hand {
     :left => @left.obey(command)

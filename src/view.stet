@@ -7,7 +7,7 @@ import ./gauges
 import ./helm { Command }
 import ./panels
 import ./picture { Picture }
-import ./rig { Hand }
+import ./rig { Hand, has_same_orders }
 import ./scenery
 import ./sprites
 import ./tide
@@ -59,7 +59,24 @@ fn ignoring_case(key: Key) -> Key {
   if key is :char(letter) { :char(letter.lower_ascii()) } else { key }
 }
 
+spec fn is_left_key(key: Key) -> Bool { key is :char('w' | 'a' | 's' | 'd' | 'e') }
+
+spec fn is_right_key(key: Key) -> Bool {
+  key is :char('i' | 'j' | 'k' | 'l' | 'u') | :up | :left | :down | :right
+}
+
 fn press(edit app: App, key: Key) {
+  // During a round, a tug's orders change only by its own hand's keys, or by Space.
+  claim if old app.phase is :playing and key is not :char(' ') {
+    (is_left_key(key) or identical(app.game.rig.left, old app.game.rig.left))
+      and (is_right_key(key) or identical(app.game.rig.right, old app.game.rig.right))
+  }
+
+  // Pausing and carrying on leave them standing.
+  claim if old app.phase is :paused and key is not :char('r') {
+    has_same_orders(app.game.rig, old app.game.rig)
+  }
+
   if order_for(key) is some((hand, command)) { return app.steer(hand, command) }
   match (app.phase, key) {
     (:playing, :char(' ')) => for hand in Hand.all { app.steer(hand, :stop) }

@@ -54,6 +54,24 @@ test "e and u stop one tug each, and Space stops both" {
   expect orders_after("dsji ") == [0, 0, 0, 0]
 }
 
+test "whatever one hand types, and however long it goes on, the other tug's orders stand" (
+  choices: List<u8>,
+) {
+  (hand, keys, other) = each(
+    (Hand.left, ["w", "a", "s", "d", "e", "W", "A", "S", "D", "E"], Hand.right),
+    (Hand.right, ["i", "j", "k", "l", "u", "U", "\x1b[A", "\x1b[B", "\x1b[C", "\x1b[D"], Hand.left),
+  )
+  var player = Player.new()
+  _ = player.press("ddwllk")
+  standing = player.app.game.rig.helm(other)
+  for choice in choices.first_items(30) {
+    _ = player.press(keys[choice % keys.size])
+    given = player.app.game.rig.helm(hand)
+    _ = player.wait(tick)
+    expect player.app.game.rig.helm(hand) == given and player.app.game.rig.helm(other) == standing
+  }
+}
+
 test "an order stands after its key, and is shown" {
   var player = Player.new()
   start = player.app.game.rig.tug(:left).position
