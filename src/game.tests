@@ -1,5 +1,10 @@
 import ./staging { order_notches }
 
+// Returns the round with the speeds of its last tick replaced.
+pub fn with_speeds(game: Game, speeds: [Int; link_count]) -> Game {
+  Game { ..game, sweep: Sweep { ..game.sweep, speeds } }
+}
+
 // Returns a round that has reached this state, for tests that can't wait to steer there.
 pub fn staged(water: Tide, rig: Rig, flock: Flock) -> Game {
   Game { tide: water, rig, flock, sweep: Sweep.between(rig, rig, water), rng: random.new(1) }

@@ -2,10 +2,11 @@
 // when they wrap on a narrow terminal.
 import extra/tui { Color, Run, Style }
 import ./flock { Flock }
+import ./geometry { Vec }
 import ./helm { Helm, Notch }
 import ./rig { Hand, Rig, boom_length }
 import ./sprites { duck_color, hull_color }
-import ./sweep { Sweep, Tenths, speed_limit }
+import ./sweep { Link, Sweep, Tenths, speed_limit }
 import ./tide { Stage, Tide, knot }
 
 pub fn plain(text: Str) -> Run { Run { text } }
@@ -86,8 +87,16 @@ pub fn speed_gauge(sweep: Sweep) -> List<Run> {
 }
 
 fn speed_verdict(speed: Tenths) -> (Str, Color) {
+  claim (result.0 == "TOO FAST") == (speed > 20)
+
   if speed > speed_limit { return ("TOO FAST", :red) }
   if speed > speed_limit - 2 { ("easy now", :yellow) } else { ("", :green) }
+}
+
+// No duck can get under the boom without the gauge's warning.
+pub proof fn warns_of_every_slip(sweep: Sweep, link: Link, from: Vec, to: Vec) {
+  require sweep.allows(from, to) and sweep.crosses(link, from, to)
+  claim sweep.top_speed() > 20 and speed_verdict(sweep.top_speed()).0 == "TOO FAST"
 }
 
 fn knots(speed: Tenths) -> Text { "{speed / 10}.{speed % 10}" }

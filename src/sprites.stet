@@ -7,7 +7,7 @@ import ./geometry { Vec, vec }
 import ./helm { Helm }
 import ./picture { Cell, Picture }
 import ./rig { Hand, Rig, link_count }
-import ./sweep { Sweep, point_on }
+import ./sweep { Link, Sweep, point_on }
 
 const duck_glyph = '2'
 pub const duck_color: Color = :numbered(226)
@@ -39,25 +39,28 @@ pub fn draw_ducks(edit picture: Picture, ducks: [Duck]) {
   }
 }
 
-// The boom breaks into foam wherever it's over the limit.
+// The boom breaks into foam wherever it's over the limit. The foam goes on last, since a link can
+// share all of its cells with its neighbors.
 pub fn draw_boom(edit picture: Picture, sweep: Sweep) {
-  dots = (picture.scale * 6.0).ceil().to_int_clamped()
   for link in 0..link_count {
-    for dot in 0..dots {
-      point = point_on(sweep.after, link, F64(dot) / F64(dots))
-      (column, row) = picture.locate(point)
-      is_on_ducks = picture.cell(column, row)?.background == duck_color
-      if sweep.is_too_fast(link) {
-        picture.mark(
-          column,
-          row,
-          '≈',
-          if is_on_ducks { alarm_color } else { foam_color },
-          bold: true,
-        )
-      } else {
-        picture.dot(point, if is_on_ducks { alarm_color } else { boom_color })
-      }
+    if not sweep.is_too_fast(link) { draw_link(edit picture, sweep, link) }
+  }
+
+  for link in 0..link_count {
+    if sweep.is_too_fast(link) { draw_link(edit picture, sweep, link) }
+  }
+}
+
+fn draw_link(edit picture: Picture, sweep: Sweep, link: Link) {
+  dots = (picture.scale * 6.0).ceil().to_int_clamped()
+  for dot in 0..dots {
+    point = point_on(sweep.after, link, F64(dot) / F64(dots))
+    (column, row) = picture.locate(point)
+    is_on_ducks = picture.cell(column, row)?.background == duck_color
+    if sweep.is_too_fast(link) {
+      picture.mark(column, row, '≈', if is_on_ducks { alarm_color } else { foam_color }, bold: true)
+    } else {
+      picture.dot(point, if is_on_ducks { alarm_color } else { boom_color })
     }
   }
 }

@@ -44,7 +44,11 @@ pub fn point_on(line: Line, link: Link, fraction: F64) -> Vec {
 
 pub fn Sweep.is_too_fast(self, link: Link) -> Bool { @speeds[link] > speed_limit }
 
-pub fn Sweep.top_speed(self) -> Tenths { @speeds.max() else panic("the boom has links") }
+pub fn Sweep.top_speed(self) -> Tenths {
+  claim @speeds.has(result) and every speed in @speeds { speed <= result }
+
+  @speeds.max() else panic("the boom has links")
+}
 
 // Whether a duck may move from one point to another during this tick.
 pub fn Sweep.allows(self, from: Vec, to: Vec) -> Bool {

@@ -1,4 +1,9 @@
 // A Session runs the view with no terminal.
+import ./flock { Flock }
+import ./game { staged, with_speeds }
+import ./geometry { vec }
+import ./rig { laid_out, link_count }
+import ./tide { Tide }
 
 type Player { app: App, session: ui.Session }
 
@@ -100,6 +105,70 @@ test "the limit is shown, and the gauge and the boom both warn when it's passed"
   expect eager.contains("┃■") and eager.contains("TOO FAST") and eager.contains("≈")
   speed = player.app.game.sweep.top_speed()
   expect eager.contains("Boom  {(F64(speed) / 10.0).to_fixed(1)} kn")
+}
+
+fn screen_of(game: Game, size: (Int, Int) = (80, 24)) -> List<Text> {
+  var session = ui.Session.new(size)
+  frame = session.render((edit provider) => with ui.View = edit provider { show_round(game) })
+  frame.text().lines().map(line => Text(line))
+}
+
+// One link is going at this speed, and the rest are slower.
+fn with_fastest(link: Int, tenths: Int) -> Game {
+  var speeds = [min(tenths, 5); link_count]
+  speeds[link] = tenths
+  with_speeds(Game.new(:neap, 1), speeds)
+}
+
+test "the gauge shows the fastest link, and passes its mark at 2.1 knots and not at 2.0" {
+  (tenths, gauge) = each(
+    (0, " 0.0 kn ··········┃····· Limit 2.0 kn           "),
+    (18, " 1.8 kn ■■■■■■■■■·┃····· Limit 2.0 kn           "),
+    (19, " 1.9 kn ■■■■■■■■■■┃····· Limit 2.0 kn easy now  "),
+    (20, " 2.0 kn ■■■■■■■■■■┃····· Limit 2.0 kn easy now  "),
+    (21, " 2.1 kn ■■■■■■■■■■┃■···· Limit 2.0 kn TOO FAST  "),
+    (107, "10.7 kn ■■■■■■■■■■┃■■■■■ Limit 2.0 kn TOO FAST  "),
+  )
+  expect screen_of(with_fastest(each(0, 7, 19), tenths))[1] == "Boom {gauge}Mouth 16/26 m"
+}
+
+// The columns and rows of the screen's foam, counted from the bay's corner.
+fn foam_cells(screen: [Text]) -> Set<(Int, Int)> {
+  var cells = Set<(Int, Int)>()
+  for row, line in screen[2..] {
+    for column, glyph in line.char_list() {
+      if glyph == '≈' { cells.add((column, row)) }
+    }
+  }
+
+  cells
+}
+
+// The cells that a link passes through, when the bay fills `scale` columns to the meter.
+fn cells_under(game: Game, link: Int, scale: F64) -> Set<(Int, Int)> {
+  (from, to) = (game.rig.joints[link].position, game.rig.joints[link + 1].position)
+  Set.of(List.filled_by(361, step => {
+    point = from.mix(to, F64(step) / 360.0) * scale
+    (point.x.floor().to_int_clamped(), (point.y / 2.0).floor().to_int_clamped())
+  }))
+}
+
+test "foam is drawn on every link that's at 2.1 knots, and on none that's at 2.0" {
+  set_time_limit(120s)
+  (size, scale) = each(((80, 24), 1.0), ((160, 45), 2.0))
+  facing = each(vec(1.0, 0.0), vec(0.0, -1.0), vec(-0.6, 0.8))
+  water = Tide { strength: :neap, eddy_phase: 0.0 }
+  adrift = staged(water, laid_out(vec(50.3, 23.1), facing, 18.0, water), Flock.new())
+  expect foam_cells(screen_of(with_speeds(adrift, [20; link_count]), size)).is_empty()
+
+  // The tugs are drawn over the boom, so their hulls can hide the three links at each end.
+  for link in 0..link_count {
+    var speeds = [20; link_count]
+    speeds[link] = 21
+    foam = foam_cells(screen_of(with_speeds(adrift, speeds), size))
+    expect cells_under(adrift, link, scale).has_all(foam)
+    if 3 <= link < link_count - 3 { expect not foam.is_empty() }
+  }
 }
 
 test "two notches on a diagonal doesn't trip the gauge" {
