@@ -47,3 +47,42 @@ test "a load that's wrung out by crossing the tugs doesn't stop them" {
   tow.run([:south], [:west, :north], 16)
   expect tow.rig.mouth() > 20.0
 }
+
+// A straight boom that runs north and south, through open water.
+fn line_at(x: F64) -> sweep.Line {
+  var line = [vec(x, 0.0); link_count + 1]
+  for index, edit point in line { point.y = 10.0 + F64(index) * 1.3 }
+  line
+}
+
+// Pushes that boom for two seconds at a row of 70 idle ducks, and returns how many go under.
+fn slipped_at(tenths: Int) -> Int {
+  var x = 40.0
+  var ducks = List.filled_by(70, index => {
+    position = vec(41.0, 14.0 + F64(index) * 0.25)
+    Duck { motion: Motion { position, velocity: vec(0.0, 0.0) }, fate: :afloat }
+  })
+
+  stride = F64(tenths) / 10.0 * tide.knot * tick_seconds
+  for _ in 0..40 {
+    push = Sweep { before: line_at(x), after: line_at(x + stride), speeds: [tenths; link_count] }
+    motions = place_all(push, ducks, ducks.map(duck => duck.motion))
+    for index, edit duck in ducks { duck.motion = motions[index] }
+    x += stride
+  }
+
+  ducks.count(duck => duck.motion.position.x < x)
+}
+
+test slipped_at {
+  10 => 0
+  20 => 0
+  21 => 10
+  22 => 20
+  23 => 30
+  24 => 40
+  25 => 50
+  26 => 60
+  27 => 70
+  40 => 70
+}

@@ -1,4 +1,4 @@
-import ./staging { order_notches }
+import ./staging { order_notches, settled }
 
 // Returns the round with the speeds of its last tick replaced.
 pub fn with_speeds(game: Game, speeds: [Int; link_count]) -> Game {
@@ -18,6 +18,29 @@ test "left alone, the container empties and the ebb takes nearly every duck" {
   }
 
   expect game.flock.in_container == 0 and game.flock.tally().at_sea >= 170
+}
+
+test "25 ducks spill in the first five seconds of every 15, until all 200 are out" {
+  set_time_limit(120s)
+  var game = Game.new(:spring, 3)
+  for gush in 1..=9 {
+    spilled = min(gush * 25, 200)
+    game.step()
+    expect game.flock.ducks.size == min(gush * 25 - 24, 200)
+    for _ in 1..100 { game.step() }
+    expect game.flock.ducks.size == spilled
+    for _ in 100..300 { game.step() }
+    expect game.flock.ducks.size == spilled and game.flock.in_container == 200 - spilled
+  }
+}
+
+test "a round goes on between gushes, even with no duck afloat" {
+  var game =
+    staged(Tide { strength: :neap, eddy_phase: 0.0, tick: 200 }, Rig.new(), settled(20, 5, 0))
+  for _ in 0..100 { game.step() }
+  expect not game.is_over() and game.flock.tally().afloat == 0
+  game.step()
+  expect game.flock.tally().afloat == 1
 }
 
 test "a seed always plays out the same way, and another seed differently" {

@@ -42,3 +42,13 @@ pub fn encloses(rig: Rig, point: Vec) -> Bool {
 
   angle.abs() > pi
 }
+
+// Returns a flock with these ducks in the pen, out at sea and in the middle of the bay.
+pub fn settled(penned: Size, at_sea: Size, afloat: Size) -> Flock {
+  xs = List.filled(penned, 4.0) + List.filled(at_sea, 81.0) + List.filled(afloat, 50.0)
+  motions = xs.map(x => Motion { position: vec(x, 22.0), velocity: vec(0.0, 0.0) })
+  var flock = Flock.new()
+  for motion in motions { flock.spill(motion) }
+  flock.move_to(motions)
+  flock
+}
