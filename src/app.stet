@@ -13,6 +13,12 @@ pub type App {
   pub readonly best: Map<Strength, Int> = Map(),  // the most ducks penned on each tide
   seed: Int,
 }
+  // The score is shown when the round is over and no sooner, and it has been recorded by then.
+  claim (@phase is :finished) == @game.is_over()
+  claim if @phase is :finished { @best.has(@game.tide.strength) }
+
+  // Only the end of a round changes a best score.
+  claim every method except [tick] { identical(@best, old @best) }
 
 pub fn App.new(seed: Int) -> App { App { game: Game.new(:neap, seed), seed } }
 
@@ -51,6 +57,23 @@ pub fn App.steer(edit self, hand: Hand, command: Command) {
 
 pub fn App.tick(edit self) {
   claim has_same_orders(@game.rig, old @game.rig)
+  claim if old @phase is :playing {
+    @game.tide.tick == old @game.tide.tick + 1
+  } else {
+    identical(self, old self)
+  }
+
+  // A round that ends can raise the best score on its own tide, and that's all.
+  claim every strength: Strength {
+    if old @phase is :playing and @phase is :finished and strength == old @game.tide.strength {
+      @best.get(strength) == max(
+        (old @best).get(strength) else 0,
+        @game.flock.ducks.count(duck => duck.fate is :penned),
+      )
+    } else {
+      @best.get(strength) == (old @best).get(strength)
+    }
+  }
 
   if @phase is not :playing { return }
   @game.step()

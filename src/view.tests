@@ -1,8 +1,10 @@
 // A Session runs the view with no terminal.
-import ./flock { Flock }
+import ./app { skip_to }
+import ./flock { Flock, Motion }
 import ./game { staged, with_speeds }
 import ./geometry { vec }
 import ./rig { laid_out, link_count }
+import ./staging { settled }
 import ./tide { Tide }
 
 type Player { app: App, session: ui.Session }
@@ -243,4 +245,63 @@ test "a round ends with its score, which steering keys don't dismiss" {
     and screen.contains("neap tide: {tally.penned}")
   expect screen.contains("{tally.at_sea} gone to sea, {tally.afloat} still afloat")
   expect player.press("\r").contains("To spill 200") and player.app.best[:neap] == tally.penned
+}
+
+// From the briefing, plays a round that reaches low water with this score and one duck afloat.
+fn Player.finish(edit self, tide_key: Str, penned: Size) -> Text {
+  _ = @press("{tide_key}\r")
+  skip_to(edit @app, 3599, settled(penned, 199 - penned, 1))
+  @wait(tick)
+}
+
+test "60, 110 and 160 ducks earn one, two and three stars" {
+  (penned, stars) = each(
+    (0, "☆☆☆"),
+    (59, "☆☆☆"),
+    (60, "★☆☆"),
+    (109, "★☆☆"),
+    (110, "★★☆"),
+    (159, "★★☆"),
+    (160, "★★★"),
+    (199, "★★★"),
+  )
+  var player = Player.arriving()
+  screen = player.finish("1", Size(penned))
+  expect screen.contains(stars) and screen.contains(" {penned} of 200 penned")
+  expect screen.contains("Low water")
+    and screen.contains(" {199 - penned} gone to sea, 1 still afloat")
+}
+
+test "each tide keeps its own best score, through worse rounds and abandoned ones" {
+  var player = Player.arriving()
+  for (key, penned, best) in [
+    ("1", 90, "neap tide: 90 "),
+    ("1", 40, "neap tide: 90 "),
+    ("3", 12, "spring tide: 12 "),
+    ("2", 150, "mean tide: 150 "),
+    ("1", 91, "neap tide: 91 "),
+    ("3", 0, "spring tide: 12 "),
+    ("2", 149, "mean tide: 150 "),
+  ] {
+    expect player.finish(key, Size(penned)).contains("Your best on a {best}")
+
+    // Enter starts the same tide again, which would have scored 199.
+    _ = player.press("\r\r")
+    skip_to(edit player.app, 3000, settled(199, 0, 1))
+    _ = player.wait(tick)
+    _ = player.press("pr")
+  }
+}
+
+test "a round ends early when its last duck is penned or lost, and that duck is counted" {
+  (x, penned, stars) = each((8.2, 110, "★★☆"), (79.8, 109, "★☆☆"))
+  var player = Player.new(), flock = settled(109, 90, 0)
+  flock.spill(Motion { position: vec(x, 22.0), velocity: vec(0.0, 0.0) })
+  skip_to(edit player.app, 3000, flock)
+  screen = player.wait(2s)
+  expect screen.contains("The bay is clear") and not screen.contains("Low water")
+  expect screen.contains("{penned} of 200 penned") and screen.contains(stars)
+  expect screen.contains("{200 - penned} gone to sea, 0 still afloat")
+  expect screen.contains("Your best on a neap tide: {penned} ") and screen.contains("0:30")
+  expect player.press("\r").contains("cast off")
 }
