@@ -2,6 +2,7 @@
 import sockets { FakeSignals }
 import system { FakeEnv, FakeLog, FakeStdin, FakeStdout }
 import unix { FakeTerminal }
+import extra/tui
 
 with Env = FakeEnv.new(),
   Log = FakeLog.new(),
@@ -35,4 +36,37 @@ test "the terminal is put back after SIGTERM" {
 test "it says so if there's no terminal" {
   Terminal.attached = false
   expect main() == 1 and Log.lines.any(line => line.contains("can't use the terminal"))
+}
+
+// What the terminal showed just before the program put it back.
+fn last_screen() -> Text {
+  var terminal = tui.Pane.new(80, 24, 0)
+  _ = terminal.push(Stdout.out.cut_bytes("\x1b[?1049l").0)
+  terminal.frame(0).text()
+}
+
+// The screen when a round on the mean tide is paused after two seconds.
+fn paused_screen(seed: Int) -> Text {
+  var app = App.new(seed), session = ui.Session.new((80, 24))
+  app.choose(:mean)
+  app.proceed()
+  for _ in 0..40 { app.tick() }
+  app.pause()
+  session.render((edit provider) => with ui.View = edit provider { view.show(edit app) }).text()
+}
+
+test "--seed chooses the round" {
+  run_as_written()
+  seed = each(7, 8, -3, Int.max_value())
+  Env.arguments = ["--seed", "{seed}"]
+  Stdin.after(1s, "2\r")
+  Stdin.after(3025ms, "p")
+  Stdin.after(4s, "q")
+  expect main() == 0
+  expect last_screen() == paused_screen(seed) and last_screen() != paused_screen(seed - 1)
+}
+
+test "a seed that isn't a number is refused" {
+  Env.arguments = ["--seed", "seven"]
+  expect main() == 2 and not Terminal.has_set_mode
 }
