@@ -22,6 +22,11 @@ const nudges = List.filled_by(64, index => {
 
 pub data Outcome { rig: Rig, sweep: Sweep, motions: List<Motion> }
 
+// How snags move, in the order that's tried. One at a tug's stern goes along with the tug, or else
+// a single duck could stop a boat. But two snags on one link can't go different ways, so in a
+// crushed pocket they may all have to stay still while the tugs pull free.
+type Snags = follow_tugs | stay_still
+
 // `wishes` has the motion that each duck would have if there were no boom.
 pub fn settle(rig: Rig, water: Tide, ducks: [Duck], wishes: [Motion]) -> Outcome {
   require wishes.size == ducks.size
@@ -29,21 +34,9 @@ pub fn settle(rig: Rig, water: Tide, ducks: [Duck], wishes: [Motion]) -> Outcome
   claim obeys(result.sweep, ducks, result.motions)
   claim has_same_orders(result.rig, rig)  // even if the boom snags, or the tick is refused
 
-  // A fold of the boom can close on a duck and leave it nowhere to go. The fold then snags on the
-  // duck, until it opens or the tugs snatch it away at more than the limit.
-  var next = rig.advanced(water)
-  for _ in 0..link_count {
-    sweep = Sweep.between(rig, next, water)
-    motions = place_all(sweep, ducks, wishes) catch Pinched { position } {
-      shift = snag_shift(sweep, position)
-      for link in 0..link_count {
-        if sweep.crosses(link, position, position + shift) { next.hold_link(link, rig, shift) }
-      }
-
-      continue
-    }
-
-    return Outcome { rig: next, sweep, motions }
+  proposed = rig.advanced(water)
+  for snags in Snags.all {
+    if untangle(rig, proposed, water, ducks, wishes, snags) is some(outcome) { return outcome }
   }
 
   // If that isn't enough, everything waits for a tick.
@@ -57,6 +50,41 @@ pub fn settle(rig: Rig, water: Tide, ducks: [Duck], wishes: [Motion]) -> Outcome
   Outcome { rig: halted, sweep, motions }
 }
 
+// A fold of the boom can close on a duck and leave it nowhere to go. The fold then snags on the
+// duck, until it opens or the tugs snatch it away at more than the limit.
+fn untangle(
+  rig: Rig,
+  proposed: Rig,
+  water: Tide,
+  ducks: [Duck],
+  wishes: [Motion],
+  snags: Snags,
+) -> Outcome? {
+  require wishes.size == ducks.size
+  claim if result is some(outcome) {
+    identical(outcome.sweep, Sweep.between(rig, outcome.rig, water))
+      and obeys(outcome.sweep, ducks, outcome.motions)
+      and has_same_orders(outcome.rig, proposed)
+  }
+
+  var next = proposed
+  for _ in 0..link_count {
+    sweep = Sweep.between(rig, next, water)
+    motions = place_all(sweep, ducks, wishes, snags) catch Pinched { position } {
+      shift = snag_shift(sweep, position, snags)
+      for link in 0..link_count {
+        if sweep.crosses(link, position, position + shift) { next.hold_link(link, rig, shift) }
+      }
+
+      continue
+    }
+
+    return Outcome { rig: next, sweep, motions }
+  }
+
+  none
+}
+
 pub spec fn obeys(sweep: Sweep, ducks: [Duck], motions: [Motion]) -> Bool {
   motions.size == ducks.size and every index, duck in ducks {
     if duck.fate is :afloat { sweep.allows(duck.motion.position, motions[index].position) }
@@ -65,7 +93,7 @@ pub spec fn obeys(sweep: Sweep, ducks: [Duck], motions: [Motion]) -> Bool {
 
 type Pinched { position: Vec }
 
-fn place_all(sweep: Sweep, ducks: [Duck], wishes: [Motion]) -> List<Motion> {
+fn place_all(sweep: Sweep, ducks: [Duck], wishes: [Motion], snags: Snags) -> List<Motion> {
   require wishes.size == ducks.size
   claim if succeeds { obeys(sweep, ducks, result) }
 
@@ -73,7 +101,7 @@ fn place_all(sweep: Sweep, ducks: [Duck], wishes: [Motion]) -> List<Motion> {
   for index, duck in ducks {
     if duck.fate is not :afloat { continue }
     from = duck.motion.position
-    to = place(sweep, from, wishes[index].position, speed_limit + index % buoyancies)
+    to = place(sweep, from, wishes[index].position, speed_limit + index % buoyancies, snags)
       else fail Pinched { position: from }
     motions[index] = Motion { position: to, velocity: (to - from) / tick_seconds }
   }
@@ -83,7 +111,7 @@ fn place_all(sweep: Sweep, ducks: [Duck], wishes: [Motion]) -> List<Motion> {
 
 // Tries the duck's own way, then riding along with a nearby link, then any way out of a closing
 // fold, and then moving as a snag does.
-fn place(sweep: Sweep, from: Vec, wish: Vec, holding_speed: Int) -> Vec? {
+fn place(sweep: Sweep, from: Vec, wish: Vec, holding_speed: Int, snags: Snags) -> Vec? {
   claim if result is some(to) { sweep.allows(from, to) }
 
   eased = drift.off_land(fended_off(sweep, from, wish, holding_speed))
@@ -99,16 +127,16 @@ fn place(sweep: Sweep, from: Vec, wish: Vec, holding_speed: Int) -> Vec? {
     if sweep.allows(from, squeezed) { return squeezed }
   }
 
-  snagged = drift.off_land(from + snag_shift(sweep, from))
+  snagged = drift.off_land(from + snag_shift(sweep, from, snags))
   if sweep.allows(from, snagged) { snagged } else { none }
 }
 
-// How far a snag at this point moves in the tick. One at a tug's stern goes along with the tug, or
-// else a single duck could stop a boat. Any other stays where it is.
-fn snag_shift(sweep: Sweep, point: Vec) -> Vec {
+// How far a snag at this point moves in the tick.
+fn snag_shift(sweep: Sweep, point: Vec, snags: Snags) -> Vec {
   (left, right) = (distance(point, sweep.before[0]), distance(point, sweep.before[link_count]))
+  if snags is :stay_still or min(left, right) >= reach { return vec(0.0, 0.0) }
   tug = if left < right { 0 } else { link_count }
-  if min(left, right) < reach { sweep.after[tug] - sweep.before[tug] } else { vec(0.0, 0.0) }
+  sweep.after[tug] - sweep.before[tug]
 }
 
 // Keeps a duck clear of each link that's slow enough to hold it, on the side that it started.

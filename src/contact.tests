@@ -66,7 +66,7 @@ fn slipped_at(tenths: Int) -> Int {
   stride = F64(tenths) / 10.0 * tide.knot * tick_seconds
   for _ in 0..40 {
     push = Sweep { before: line_at(x), after: line_at(x + stride), speeds: [tenths; link_count] }
-    motions = place_all(push, ducks, ducks.map(duck => duck.motion))
+    motions = place_all(push, ducks, ducks.map(duck => duck.motion), :follow_tugs)
     for index, edit duck in ducks { duck.motion = motions[index] }
     x += stride
   }

@@ -1,13 +1,15 @@
-// Plays rounds with wild orders, and checks every tick against the words of SPEC.md. It finds
-// crossings by angles and measures speeds itself, so it shares none of that with the game.
+// Plays rounds with wild orders, and rams loads into the land, and checks every tick against the
+// words of SPEC.md. It finds crossings by angles and measures speeds itself, so it shares none of
+// that with the game.
 import math { pi }
 import random
 import ./bay
 import ./game { Game }
-import ./geometry { Vec }
+import ./geometry { Vec, distance, vec }
 import ./helm { Command }
-import ./rig { Hand }
-import ./tide { Strength }
+import ./rig { Hand, laid_out }
+import ./staging { order_notches, with_load }
+import ./tide { Strength, Tide }
 
 fn turn(from: Vec, to: Vec) -> F64 { from.cross(to).atan2(from.dot(to)) }
 
@@ -32,12 +34,16 @@ data Record { slips: Int = 0, longest_stall: Int = 0, longest_boom: F64 = 0.0 }
 fn check_tick(before: Game, after: Game, edit record: Record) {
   expect (after.rig.tug(:left).position - after.rig.tug(:right).position).length() <= 26.0
   expect Hand.all.all(hand => bay.clearance(after.rig.tug(hand).position) > 1.0)
+  expect after.rig.joints.all(joint => 8.0 < joint.position.x < 80.0)
   tally = after.flock.tally()
   expect tally.afloat + tally.penned + tally.at_sea + after.flock.in_container == 200
 
   for index, duck in before.flock.ducks {
     now = after.flock.ducks[index]
     expect bay.clearance(now.motion.position) > 0.0
+
+    // No hopping over.
+    expect bay.clearance(duck.motion.position.mix(now.motion.position, 0.5)) > -1.0
     expect (now.fate is :penned) == bay.is_in_pen(now.motion.position)
     if duck.fate is not :afloat {
       expect now.fate == duck.fate
@@ -94,4 +100,110 @@ test "the rules hold on every tick of a wild round, and no tangle jams the tugs"
   expect record.slips > 20  // Otherwise the round didn't try the rule.
   expect record.longest_stall <= 2
   expect record.longest_boom < 30.0  // A snag stretches it for a moment.
+}
+
+table Obstacle      | x: F64 | y: F64 {
+  north_pier_head   | 20.0   | 9.0
+  behind_north_pier | 19.0   | 7.0
+  south_pier_head   | 20.0   | 35.0
+  behind_south_pier | 19.0   | 37.0
+  container_west    | 45.0   | 5.0
+  container_end     | 54.0   | 7.0
+  behind_container  | 53.0   | 5.0
+  net_north         | 8.0    | 11.0
+  net_middle        | 8.0    | 22.0
+  net_south         | 8.0    | 33.0
+}
+
+fn head_for(edit game: Game, hand: Hand, aim: Vec, notches: Int) {
+  toward = aim - game.rig.tug(hand).position
+  orders = toward / max(toward.max_abs_component(), 0.1) * F64(notches)
+  order_notches(
+    edit game,
+    hand,
+    orders.x.round().to_int_clamped(),
+    orders.y.round().to_int_clamped(),
+  )
+}
+
+// Whether the whole tick was refused. A rig that's pressed flat against the net can also come to
+// rest by itself, and then it stays there even with no ducks, and with slack in the boom.
+fn is_jammed(before: Game, after: Game) -> Bool {
+  after.rig.joints == before.rig.halted().joints
+    and (before.rig.mouth() > 25.0 or before.rig.advanced(after.tide).joints != after.rig.joints)
+}
+
+// Tows 60 ducks at an obstacle for half a minute. Every five seconds each tug picks a new spot near
+// it, on land or not, which drags the pocket across it and crushes the pocket against it. Returns
+// how near a duck came, too.
+fn ram(obstacle: Obstacle, seed: Int) -> (Record, F64) {
+  var rng = random.new(seed), record = Record {}, stall = 0, nearest = F64.infinity()
+  target = vec(obstacle.x, obstacle.y)
+  water = Tide {
+    strength: Strength.all[rng.below(3)],
+    eddy_phase: 1.0,
+    tick: Size(rng.below(2600)),
+  }
+
+  start = vec((target.x + (rng.float() - 0.5) * 40.0).clamp(28.0, 66.0), 22.0)
+  rig = laid_out(start, (target - start).normalize_or_zero(), 8.0 + rng.float() * 12.0, water)
+  var game = with_load(water, rig, 60)
+  for _ in 0..6 {
+    notches = 1 + rng.below(3)
+    aims = Hand.all.map(_ => target + vec(rng.float() - 0.5, rng.float() - 0.5) * 24.0)
+    for tick in 0..100 {
+      if tick % 5 == 0 {
+        for index, hand in Hand.all { head_for(edit game, hand, aims[index], notches) }
+      }
+
+      before = game
+      game.step()
+      check_tick(before, game, edit record)
+      stall = if is_jammed(before, game) { stall + 1 } else { 0 }
+      record.longest_stall = max(record.longest_stall, stall)
+      for duck in game.flock.ducks {
+        nearest = min(nearest, distance(duck.motion.position, target))
+      }
+    }
+  }
+
+  (record, nearest)
+}
+
+test "the rules hold when a load is rammed into the quay, the container or the net" {
+  set_time_limit(120s)
+  obstacle = each(Obstacle.all)
+  rams = List.filled_by(16, seed => ram(obstacle, seed))
+  expect rams.all(((record, _)) => record.longest_stall <= 2)
+
+  // The load has to get there, though the waves keep ducks a little way out of the crevices.
+  expect rams.any(((_, nearest)) => nearest < 3.0)
+}
+
+test "a load that's crushed against the net doesn't jam the tugs" {
+  // Each of these once stopped both tugs for more than a second.
+  (obstacle, seed) = each(
+    (Obstacle.net_middle, 38),
+    (Obstacle.net_middle, 85),
+    (Obstacle.net_north, 70),
+    (Obstacle.net_north, 244),
+  )
+  expect ram(obstacle, seed).0.longest_stall <= 2
+}
+
+test "the net stops the tugs at any speed, and lets their load through" {
+  water = Tide { strength: :neap, eddy_phase: 0.0, tick: 1100 }
+  var game = with_load(water, laid_out(vec(14.0, 22.0), vec(-1.0, 0.0), 14.0, water), 40)
+  var record = Record {}
+  notches = each(1..=3)
+  for hand in Hand.all { order_notches(edit game, hand, -notches, 0) }
+  for _ in 0..400 {
+    before = game
+    game.step()
+    check_tick(before, game, edit record)
+  }
+
+  expect Hand.all.all(hand => game.rig.tug(hand).position.x < 10.0)
+  penned = game.flock.ducks[..40].count(duck => duck.fate is :penned)
+  expect if notches < 3 { penned == 40 } else { 0 < penned < 40 }  // At full speed, some go under.
 }

@@ -68,7 +68,7 @@ test "whatever one hand types, and however long it goes on, the other tug's orde
     (Hand.left, ["w", "a", "s", "d", "e", "W", "A", "S", "D", "E"], Hand.right),
     (Hand.right, ["i", "j", "k", "l", "u", "U", "\x1b[A", "\x1b[B", "\x1b[C", "\x1b[D"], Hand.left),
   )
-  var player = Player.new()
+  var player = Player.new((20, 8))  // A small screen is quicker to draw.
   _ = player.press("ddwllk")
   standing = player.app.game.rig.helm(other)
   for choice in choices.first_items(30) {
