@@ -51,8 +51,15 @@ pub fn clearance(point: Vec) -> F64 {
   least
 }
 
+pub fn is_water(point: Vec) -> Bool {
+  banks.all(each => {
+    offset = point - nearest_on_segment(point, each.from, each.to)
+    offset.length_squared() > each.radius * each.radius
+  })
+}
+
 // Pushes a point that's near the coast out to `margin` from each bank in turn. In a corner, one
-// bank can push it a little way back toward another.
+// bank can push it a little way back toward another, or even onto it.
 pub fn keep_off_land(point: Vec, margin: F64) -> Vec {
   var moved = point
   for each in banks {
@@ -85,4 +92,11 @@ test "the bay is closed to the north and the south" {
 test "the only water behind the net is the pen" {
   point = vec(F64(each(0..8)), F64(each(0..=42)))
   expect is_in_pen(point) or clearance(point) <= 0.0
+}
+
+test "the water that the rules use is the water that's drawn" {
+  for spot in 0..160 * 84 {
+    point = vec(F64(spot % 160) + 0.3, F64(spot / 160) + 0.3) / 2.0
+    expect is_water(point) == (ground_at(point) is none)
+  }
 }

@@ -1,5 +1,6 @@
 // Settles where the rig and the ducks end up when they meet. The physics here only proposes moves,
-// and `Sweep.allows` decides.
+// and `Sweep.allows` and `bay.is_water` decide.
+import ./bay
 import ./drift
 import ./flock { Duck, Motion }
 import ./geometry { Vec, vec, distance, nearest_fraction }
@@ -85,9 +86,11 @@ fn untangle(
   none
 }
 
+// Whether the moves take no duck through a slow link, or onto the land.
 pub spec fn obeys(sweep: Sweep, ducks: [Duck], motions: [Motion]) -> Bool {
   motions.size == ducks.size and every index, duck in ducks {
-    if duck.fate is :afloat { sweep.allows(duck.motion.position, motions[index].position) }
+    (if duck.fate is :afloat { sweep.allows(duck.motion.position, motions[index].position) })
+      and (if bay.is_water(duck.motion.position) { bay.is_water(motions[index].position) })
   }
 }
 
@@ -99,7 +102,11 @@ fn place_all(sweep: Sweep, ducks: [Duck], wishes: [Motion], snags: Snags) -> Lis
 
   var motions = copy wishes
   for index, duck in ducks {
-    if duck.fate is not :afloat { continue }
+    if duck.fate is not :afloat {
+      if not bay.is_water(wishes[index].position) { motions[index] = duck.motion }
+      continue
+    }
+
     from = duck.motion.position
     to = place(sweep, from, wishes[index].position, speed_limit + index % buoyancies, snags)
       else fail Pinched { position: from }
@@ -112,23 +119,27 @@ fn place_all(sweep: Sweep, ducks: [Duck], wishes: [Motion], snags: Snags) -> Lis
 // Tries the duck's own way, then riding along with a nearby link, then any way out of a closing
 // fold, and then moving as a snag does.
 fn place(sweep: Sweep, from: Vec, wish: Vec, holding_speed: Int, snags: Snags) -> Vec? {
-  claim if result is some(to) { sweep.allows(from, to) }
+  claim if result is some(to) { sweep.allows(from, to) and bay.is_water(to) }
 
   eased = drift.off_land(fended_off(sweep, from, wish, holding_speed))
-  if sweep.allows(from, eased) { return eased }
+  if may_move(sweep, from, eased) { return eased }
   for link in 0..link_count {
     (touched, moved) = nearest_spot(sweep, link, from)
     carried = drift.off_land(from + (moved - touched))
-    if distance(from, touched) < reach and sweep.allows(from, carried) { return carried }
+    if distance(from, touched) < reach and may_move(sweep, from, carried) { return carried }
   }
 
   for nudge in nudges {
     squeezed = drift.off_land(from + nudge)
-    if sweep.allows(from, squeezed) { return squeezed }
+    if may_move(sweep, from, squeezed) { return squeezed }
   }
 
   snagged = drift.off_land(from + snag_shift(sweep, from, snags))
-  if sweep.allows(from, snagged) { snagged } else { none }
+  if may_move(sweep, from, snagged) { snagged } else { none }
+}
+
+fn may_move(sweep: Sweep, from: Vec, to: Vec) -> Bool {
+  sweep.allows(from, to) and bay.is_water(to)
 }
 
 // How far a snag at this point moves in the tick.

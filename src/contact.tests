@@ -1,4 +1,5 @@
 import random
+import ./bay
 import ./helm { Command }
 
 type Tow { rig: Rig, ducks: List<Duck>, rng: random.Rng }
@@ -85,4 +86,28 @@ test slipped_at {
   26 => 60
   27 => 70
   40 => 70
+}
+
+test "a duck that's shoved into any corner of the coast stays on the water" {
+  corner = each(
+    vec(19.0, 8.0),
+    vec(19.0, 36.0),
+    vec(45.0, 5.0),
+    vec(51.0, 4.5),
+    vec(8.0, 11.0),
+    vec(8.0, 33.0),
+  )
+  far_away = Sweep { before: line_at(70.0), after: line_at(70.0), speeds: [0; link_count] }
+  var shoves = 0
+  for spot in 0..400 {
+    from = corner + vec(F64(spot % 20 - 10), F64(spot / 20 - 10)) * 0.2
+    if not 0.0 < bay.clearance(from) < 0.6 { continue }
+    for turn in 0..16 {
+      wish = from + vec(F64(turn).cos(), F64(turn).sin()) * (0.1 * F64(turn + 1))
+      expect place(far_away, from, wish, 20, :follow_tugs) is some(to) and bay.clearance(to) > 0.0
+      shoves += 1
+    }
+  }
+
+  expect shoves > 200
 }

@@ -16,6 +16,9 @@ pub type Flock { pub readonly ducks: List<Duck>, pub readonly in_container: Size
   // No duck is lost, and none comes from nowhere.
   claim @ducks.size + @in_container == cargo
 
+  // None is ever on land.
+  claim every duck in @ducks { bay.is_water(duck.motion.position) }
+
 pub fn Flock.new() -> Flock { Flock { ducks: [], in_container: cargo } }
 
 pub fn Flock.tally(self) -> Tally {
@@ -40,6 +43,7 @@ pub fn Flock.tally(self) -> Tally {
 
 pub fn Flock.spill(edit self, motion: Motion) {
   require @in_container > 0
+  proved require bay.is_water(motion.position)
   claim identical(@ducks, old @ducks + [Duck { motion, fate: :afloat }])
 
   @in_container -= 1
@@ -49,6 +53,7 @@ pub fn Flock.spill(edit self, motion: Motion) {
 // Gives each duck its new motion, and settles the fate of those that have left the bay.
 pub fn Flock.move_to(edit self, motions: [Motion]) {
   require motions.size == @ducks.size
+  proved require every motion in motions { bay.is_water(motion.position) }
   claim @ducks.size == (old @ducks).size
   claim every index, before in old @ducks {
     identical(@ducks[index].motion, motions[index])

@@ -33,6 +33,9 @@ pub type Rig { pub readonly joints: Chain, pub readonly left: Helm, pub readonly
   // The tugs are never farther apart than the boom is long.
   claim distance(@joints[0].position, @joints[link_count].position) <= boom_length
 
+  // Neither is ever on land.
+  claim bay.is_water(@joints[0].position) and bay.is_water(@joints[link_count].position)
+
 // Lays the boom out in a half circle outside the harbor, with its mouth to the east.
 pub fn Rig.new() -> Rig {
   var joints = [Joint { position: vec(32.0, 14.0) }; link_count + 1]
@@ -88,8 +91,9 @@ pub fn Rig.advanced(self, water: Tide) -> Rig {
   currents = @joints.map(joint => water.current(joint.position))
   for _ in 0..substeps { substep(edit joints, @left, @right, currents) }
 
-  // The solver only approximates the boom's pull, so this has the last word on the tugs' distance.
-  if not distance(joints[0].position, joints[link_count].position) <= boom_length {
+  // The solver only approximates the boom's pull and the land's push, so this has the last word.
+  (left, right) = (joints[0].position, joints[link_count].position)
+  if not (distance(left, right) <= boom_length and bay.is_water(left) and bay.is_water(right)) {
     return @halted()
   }
 
