@@ -35,6 +35,10 @@ fn check_tick(before: Game, after: Game, edit record: Record) {
   expect (after.rig.tug(:left).position - after.rig.tug(:right).position).length() <= 26.0
   expect Hand.all.all(hand => bay.clearance(after.rig.tug(hand).position) > 1.0)
   expect after.rig.joints.all(joint => 8.0 < joint.position.x < 80.0)
+  for link, tenths in after.sweep.speeds {
+    expect (F64(tenths) / 10.0).is_near(knots_through_water(before, after, link), 0.0500001)
+  }
+
   tally = after.flock.tally()
   expect tally.afloat + tally.penned + tally.at_sea + after.flock.in_container == 200
 

@@ -83,18 +83,20 @@ pub fn draw_tug(edit picture: Picture, rig: Rig, hand: Hand) {
   (middle, orders) = (rig.tug(hand).position, rig.helm(hand))
   color = hull_color(hand)
 
-  // One arrow stands off the bow for each notch of speed.
-  for notch in 0..orders.notches() {
-    cell_span = 1.0 / max(orders.heading.x.abs(), orders.heading.y.abs() / 2.0) / picture.scale
-    (column, row) = picture.locate(middle + orders.heading * (3.2 + F64(notch) * cell_span))
-    picture.mark(column, row, arrow(orders.heading), color)
-  }
-
   // The hull is centered on its letter's cell, so that it keeps its shape as it moves.
   (column, row) = picture.locate(middle)
   (upper, lower) = picture.halves(column, row)
   center = upper.mix(lower, 0.5)
   picture.fill(center, 3.0, color, point => is_on_hull(point - center, orders))
+
+  // One arrow stands off the bow for each notch of speed. They go on after the hull, whose tip
+  // can reach the first one's cell.
+  for notch in 0..orders.notches() {
+    cell_span = 1.0 / max(orders.heading.x.abs(), orders.heading.y.abs() / 2.0) / picture.scale
+    (x, y) = picture.locate(middle + orders.heading * (3.2 + F64(notch) * cell_span))
+    picture.mark(x, y, arrow(orders.heading), color)
+  }
+
   edit cell = picture.cell(column, row) else return
   cell = Cell { glyph: hull_letter(hand), color: :numbered(16), background: color, bold: true }
 }

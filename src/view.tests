@@ -3,8 +3,8 @@ import ./app { skip_to }
 import ./flock { Flock, Motion }
 import ./game { staged, with_speeds }
 import ./geometry { vec }
-import ./rig { laid_out, link_count }
-import ./staging { settled }
+import ./rig { Rig, laid_out, link_count }
+import ./staging { order_notches, settled }
 import ./tide { Tide }
 
 type Player { app: App, session: ui.Session }
@@ -115,6 +115,15 @@ fn screen_of(game: Game, size: (Int, Int) = (80, 24)) -> List<Text> {
   frame.text().lines().map(line => Text(line))
 }
 
+test "each fate has its own count, and each tug its own orders" {
+  var game = staged(Tide { strength: :neap, eddy_phase: 0.0 }, Rig.new(), settled(101, 20, 3))
+  order_notches(edit game, :left, -3, 1)
+  order_notches(edit game, :right, 1, -2)
+  screen = screen_of(game)
+  expect screen[0].starts_with("Afloat 3    Penned 101  Gone to sea 20   To spill 76 ")
+  expect screen[23].starts_with("L wasd ←←←↓     R ijkl →↑↑ ")
+}
+
 // One link is going at this speed, and the rest are slower.
 fn with_fastest(link: Int, tenths: Int) -> Game {
   var speeds = [min(tenths, 5); link_count]
@@ -170,6 +179,17 @@ test "foam is drawn on every link that's at 2.1 knots, and on none that's at 2.0
     foam = foam_cells(screen_of(with_speeds(adrift, speeds), size))
     expect cells_under(adrift, link, scale).has_all(foam)
     if 3 <= link < link_count - 3 { expect not foam.is_empty() }
+  }
+}
+
+test "an arrow stands off each bow for each notch of speed, on every heading" {
+  (east, south) = (each(-3..=3), each(-3..=3))
+  water = Tide { strength: :neap, eddy_phase: 0.0 }
+  for middle in [vec(50.0, 22.0), vec(50.4, 22.7), vec(50.9, 23.9)] {
+    var game = staged(water, laid_out(middle, vec(1.0, 0.0), 16.0, water), Flock.new())
+    for hand in Hand.all { order_notches(edit game, hand, east, south) }
+    arrows = screen_of(game)[2..23].sum(line => line.char_list().count(glyph => glyph is '←'..='↙'))
+    expect arrows == 2 * max(east.abs(), south.abs())
   }
 }
 
