@@ -20,7 +20,11 @@ pub type App {
   // Only the end of a round changes a best score.
   claim every method except [tick] { identical(@best, old @best) }
 
-pub fn App.new(seed: Int) -> App { App { game: Game.new(:neap, seed), seed } }
+pub fn App.new(seed: Int) -> App {
+  claim result.best.is_empty()
+
+  App { game: Game.new(:neap, seed), seed }
+}
 
 pub fn App.choose(edit self, strength: Strength) {
   if @phase is :briefing { @game = Game.new(strength, @seed) }
