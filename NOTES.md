@@ -2,6 +2,7 @@
 
 ## Open questions
 - SPEC.md counts every duck as afloat, penned or gone to sea, and doesn't mention those still in the container. Here a duck is counted from the moment that it spills.
+- Should two notches be safe everywhere, or only in open water? Here it's only there, with the boom trailing, and it's 1.65 knots so that this holds for any mouth. No fixed speed is safe at the harbor's mouth in a strong ebb, where the tugs are sheltered and the boom isn't.
 
 ## Rules that must always hold
 1. A duck gets under the boom only at a spot that's moving through the water faster than the limit on the screen.
@@ -11,6 +12,7 @@
 5. Each hand's keys steer only that hand's tug.
 6. Tugs and ducks stay off the land.
 7. Every round ends, and careful towing pens more ducks than racing or doing nothing.
+8. Two notches keeps the boom within the limit on a straight tow in open water, on any heading, while it trails behind.
 
 ## Other rules
 - The boom's speed is measured at the middle of each of its 20 links, to the nearest tenth of a knot. The gauge shows the fastest link. Exactly 2.0 holds every duck.
@@ -18,6 +20,7 @@
 - Over the limit, ducks go under by degrees: a few at 2.1 knots, and all of them from 2.7.
 - A round ends at low water, or sooner if the container is empty and no duck is afloat. Ducks that are left at low water stay counted as afloat, and score nothing.
 - The container spills 25 ducks every 15 seconds until it's empty.
+- The three notches are 0.8, 1.65 and 3.5 knots through the water on any heading, less the boom's drag.
 - A stopped tug drifts with the water. Tugs and the boom can't enter the pen or leave the bay, and hitting land does no damage.
 - Tugs bump each other, but pass over ducks and over the boom. A duck that's caught in a tangle snags the boom, which may stretch for a moment.
 - 60, 110 and 160 penned ducks earn one, two and three stars. The best score on each tide lasts until the program ends, and nothing is saved.

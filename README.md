@@ -51,15 +51,21 @@ Tap the keys, and don't hold them. Each tap adds a notch of speed that way, up t
 ## What's proved
 - A duck crosses a link of the boom only when that link's speed is over 2.0 knots. So while the whole boom is within the limit, the only way out of the pocket is through its mouth.
 - The tugs are never more than the boom's 26 m apart.
+- No tick leaves a duck, or the middle of a tug, on land.
+- The gauge's speed is that of the fastest link, and its verdict is TOO FAST exactly when that's over 2.0 knots. So no duck slips under without that verdict. Putting them on the screen is only tested.
 - Every duck that has spilled is counted once, as afloat, penned or gone to sea, and those and the ones in the container always make 200.
 - A duck that's penned or gone to sea stays so.
-- An order moves its own tug's orders one notch, or stops it, and doesn't change the other's. During a round, only a hand's own keys and Space give its tug orders. They stand through a pause and through every tick, even one that's snagged or refused.
-- A round is over after at most 3,600 ticks, which is three minutes.
+- An order moves its own tug's orders one notch, up to three, or stops it, and doesn't change the other's. During a round, no key but a hand's own and Space changes its tug's orders. They stand through a pause and through every tick, even one that's snagged or refused. Which order each key gives is only tested.
+- A round is over after at most 3,600 ticks of play, or as soon as the container is empty and no duck is afloat. The game moves on to the score then, and no sooner.
+- The best score on a tide is the most ducks penned in a finished round on that tide. Nothing else changes it.
 
-The first two hold because they're checked on every tick: the physics proposes moves, and one that would break a rule is refused.
+The first three hold because they're checked on every tick: the physics proposes moves, and one that would break a rule is refused. The proofs cover the ticks that finish, and don't rule out a panic, such as for a speed that isn't a finite number.
 
 ## What's only tested
 - Measuring a link's speed, and the geometry that says whether a duck has crossed it. Whole rounds of wild steering are checked against a separate version of both.
-- That refused moves don't jam the tugs, and that tugs and ducks stay off the land.
+- Where the land and the pen are, that no duck hops over land within a tick, and that the tugs and the boom stay out of the pen and inside the bay. Loaded booms are rammed into the quay's corners, the container and the net, and ducks are shoved into the coast's crevices.
+- That refused moves don't jam the tugs, in those same rounds and rammings.
+- That two notches is safe in open water: on all 16 headings, with mouths from 3 to 22 m, at flood, slack and ebb, and with the pocket starting up to 45° off dead astern.
+- That ducks go under by degrees from 2.1 to 2.7 knots, and that 25 spill every 15 seconds.
 - That the boom bellies, that a wide mouth drags harder, and that careful towing beats racing and dawdling.
-- The tide, the keys and everything on the screen, including the gauge and its limit.
+- The tide, the timer that plays 20 ticks a second, `--seed` and everything on the screen. That includes the gauge at 2.0 and 2.1 knots, which links have foam, the arrows off each bow, the stars and the score of a round that ends early.
