@@ -83,3 +83,22 @@ pub fn laid_out(middle: Vec, facing: Vec, mouth: F64, water: Tide) -> Rig {
 
   Rig { joints, left: Helm {}, right: Helm {} }
 }
+
+// Returns a rig that's adrift, with its boom doubled up behind the tugs. Its two sides are 10 cm
+// apart, and each is closing on the other at `closing` meters a second.
+pub fn folded(middle: Vec, facing: Vec, closing: F64, water: Tide) -> Rig {
+  var joints = Rig.new().joints, astern = 0.0, abeam = 1.5
+  for index in 0..=link_count / 2 {
+    for (joint, side) in [(index, -1.0), (link_count - index, 1.0)] {
+      position = middle + facing.rotate(vec(-astern, abeam * side))
+      inward = facing.rotate(vec(0.0, if 1 < index < link_count / 2 { -side } else { 0.0 }))
+      joints[joint] = Joint { position, velocity: water.current(position) + inward * closing }
+    }
+
+    next = if index + 1 == link_count / 2 { 0.0 } else { max(abeam - 0.75, 0.05) }
+    astern += (link_length.powi(2) - (abeam - next).powi(2)).sqrt()
+    abeam = next
+  }
+
+  Rig { joints, left: Helm {}, right: Helm {} }
+}

@@ -1,0 +1,27 @@
+// What happens when a fold of the boom closes on a duck, and snags.
+import ./flock { Flock, Motion }
+import ./game { Game, staged }
+import ./geometry { Vec, vec }
+import ./rig { folded }
+import ./tide { Tide }
+
+// Returns a round with its tugs stopped, and a fold closing on a duck that's `astern` meters back.
+fn pinching(water: Tide, facing: Vec, closing: F64, astern: F64) -> Game {
+  middle = vec(50.0, 22.0) + facing * 6.0
+  position = middle - facing * astern
+  var flock = Flock.new()
+  flock.spill(Motion { position, velocity: water.current(position) })
+  staged(water, folded(middle, facing, closing, water), flock)
+}
+
+fn expect_quiet_drift(take game: Game) {
+  for _ in 0..10 {
+    game.step()
+    expect game.sweep.top_speed() <= 20 and game.splashes.is_empty()
+  }
+}
+
+test "a tangle that drifts with a strong ebb keeps its duck" {
+  ebb = Tide { strength: :spring, eddy_phase: 0.0, tick: 3500 }
+  expect_quiet_drift(pinching(ebb, vec(-1.0, 0.0), closing: 1.0, astern: 7.0))
+}
