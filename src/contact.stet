@@ -23,10 +23,18 @@ const nudges = List.filled_by(64, index => {
 
 pub data Outcome { rig: Rig, sweep: Sweep, motions: List<Motion> }
 
-// How snags move, in the order that's tried. One at a tug's stern goes along with the tug, or else
-// a single duck could stop a boat. But two snags on one link can't go different ways, so in a
-// crushed pocket they may all have to stay still while the tugs pull free.
-type Snags = follow_tugs | stay_still
+// How far snags move in a tick. With `follows_tugs`, one at a tug's stern goes along with that tug
+// instead, or else a single duck could stop a boat.
+data Snags { shift: Vec, follows_tugs: Bool = false }
+
+// The ways that snags can move, in the order that's tried. They go along with the rest of the boom
+// if they can. But two snags on one link can't go different ways, so in a crushed pocket they may
+// all have to stay still while the tugs pull free.
+fn snag_choices(rig: Rig, proposed: Rig) -> List<Snags> {
+  var total = vec(0.0, 0.0)
+  for index, joint in rig.joints { total += proposed.joints[index].position - joint.position }
+  [Snags { shift: total / F64(link_count + 1), follows_tugs: true }, Snags { shift: vec(0.0, 0.0) }]
+}
 
 // `wishes` has the motion that each duck would have if there were no boom.
 pub fn settle(rig: Rig, water: Tide, ducks: [Duck], wishes: [Motion]) -> Outcome {
@@ -36,7 +44,7 @@ pub fn settle(rig: Rig, water: Tide, ducks: [Duck], wishes: [Motion]) -> Outcome
   claim has_same_orders(result.rig, rig)  // even if the boom snags, or the tick is refused
 
   proposed = rig.advanced(water)
-  for snags in Snags.all {
+  for snags in snag_choices(rig, proposed) {
     if untangle(rig, proposed, water, ducks, wishes, snags) is some(outcome) { return outcome }
   }
 
@@ -145,7 +153,7 @@ fn may_move(sweep: Sweep, from: Vec, to: Vec) -> Bool {
 // How far a snag at this point moves in the tick.
 fn snag_shift(sweep: Sweep, point: Vec, snags: Snags) -> Vec {
   (left, right) = (distance(point, sweep.before[0]), distance(point, sweep.before[link_count]))
-  if snags is :stay_still or min(left, right) >= reach { return vec(0.0, 0.0) }
+  if not snags.follows_tugs or min(left, right) >= reach { return snags.shift }
   tug = if left < right { 0 } else { link_count }
   sweep.after[tug] - sweep.before[tug]
 }

@@ -5,6 +5,7 @@ import ./helm { Command }
 type Tow { rig: Rig, ducks: List<Duck>, rng: random.Rng }
 
 const high_water = Tide { strength: :mean, eddy_phase: 0.0, tick: 1100 }
+const unmoving = Snags { shift: vec(0.0, 0.0) }
 
 // Thirty ducks in the pocket, which opens to the east.
 fn loaded() -> Tow {
@@ -67,7 +68,7 @@ fn slipped_at(tenths: Int) -> Int {
   stride = F64(tenths) / 10.0 * tide.knot * tick_seconds
   for _ in 0..40 {
     push = Sweep { before: line_at(x), after: line_at(x + stride), speeds: [tenths; link_count] }
-    motions = place_all(push, ducks, ducks.map(duck => duck.motion), :follow_tugs)
+    motions = place_all(push, ducks, ducks.map(duck => duck.motion), unmoving)
     for index, edit duck in ducks { duck.motion = motions[index] }
     x += stride
   }
@@ -104,7 +105,7 @@ test "a duck that's shoved into any corner of the coast stays on the water" {
     if not 0.0 < bay.clearance(from) < 0.6 { continue }
     for turn in 0..16 {
       wish = from + vec(F64(turn).cos(), F64(turn).sin()) * (0.1 * F64(turn + 1))
-      expect place(far_away, from, wish, 20, :follow_tugs) is some(to) and bay.clearance(to) > 0.0
+      expect place(far_away, from, wish, 20, unmoving) is some(to) and bay.clearance(to) > 0.0
       shoves += 1
     }
   }

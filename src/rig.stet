@@ -23,6 +23,10 @@ const tug_mass = 32.0  // in joints
 const tug_radius = 1.5
 const boom_radius = 0.8
 
+// A snagged link may be dragged closer to the land or the net than a free one floats. If it had to
+// keep the same distance, a crushed pocket couldn't give way, and would jam the tugs.
+const held_radius = 0.2
+
 pub type Hand = left | right
 
 pub data Joint { position: Vec, velocity: Vec = vec(0.0, 0.0) }
@@ -112,9 +116,10 @@ pub fn Rig.hold_link(edit self, link: Int, earlier: Rig, shift: Vec) {
   require 0 <= link < link_count
 
   for index in link..=link + 1 {
-    position = earlier.joints[index].position + shift
+    from = earlier.joints[index].position
+    position = keep_in_bounds(from + shift, held_radius)
     if not is_tug(index) {
-      @joints[index] = Joint { position, velocity: shift / tick_seconds }
+      @joints[index] = Joint { position, velocity: (position - from) / tick_seconds }
     }
   }
 }
