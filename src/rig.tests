@@ -102,3 +102,10 @@ pub fn folded(middle: Vec, facing: Vec, closing: F64, water: Tide) -> Rig {
 
   Rig { joints, left: Helm {}, right: Helm {} }
 }
+
+// Returns a rig that's at rest, with its joints at these points.
+pub fn resting_at(points: [(F64, F64)]) -> Rig {
+  var joints = Rig.new().joints
+  for index, edit joint in joints { joint.position = vec(points[index].0, points[index].1) }
+  Rig { joints, left: Helm {}, right: Helm {} }
+}

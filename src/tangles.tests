@@ -1,9 +1,11 @@
 // What happens when a fold of the boom closes on a duck, and snags.
 import math { tau }
+import random
 import ./flock { Flock, Motion }
 import ./game { Game, staged }
-import ./geometry { Vec, vec }
-import ./rig { folded }
+import ./geometry { Vec, distance, vec }
+import ./rig { Hand, folded, resting_at }
+import ./staging { order_notches }
 import ./tide { Strength, Tide }
 
 // Returns a round with its tugs stopped, and a fold closing on a duck that's `astern` meters back.
@@ -39,4 +41,58 @@ test "a boom that only drifts stays within the limit, whatever it snags and at a
       }
     }
   }
+}
+
+// A boom that was crumpled flat against the net in a round of wild steering, with ducks in its
+// folds. One of them is wedged against the right tug's own link.
+const crumpled_boom = [
+  (9.509, 28.801),
+  (8.806, 27.707),
+  (8.800, 26.407),
+  (8.800, 27.707),
+  (8.800, 26.407),
+  (8.800, 25.107),
+  (9.793, 25.955),
+  (8.815, 25.099),
+  (8.827, 23.799),
+  (8.803, 22.500),
+  (10.085, 22.288),
+  (8.800, 22.091),
+  (8.810, 23.390),
+  (8.810, 24.690),
+  (8.807, 23.408),
+  (8.807, 24.708),
+  (8.806, 23.408),
+  (8.806, 24.708),
+  (8.806, 23.408),
+  (8.806, 24.708),
+  (9.510, 25.800),
+]
+
+const wedged_ducks = [
+  (9.374, 25.589),
+  (8.807, 24.199),
+  (8.806, 24.181),
+  (8.813, 23.340),
+  (8.808, 23.800),
+  (8.813, 23.295),
+]
+
+// Whether a duck can get out of such a fold is a matter of millimeters, so `seed` moves each a
+// little.
+fn crumpled(seed: Int) -> Game {
+  var flock = Flock.new(), rng = random.new(seed)
+  for (x, y) in wedged_ducks {
+    position = vec(x, y) + vec(rng.float() - 0.5, rng.float() - 0.5) * 0.004
+    flock.spill(Motion { position, velocity: vec(0.0, 0.0) })
+  }
+
+  staged(Tide { strength: :mean, eddy_phase: 2.1, tick: 1966 }, resting_at(crumpled_boom), flock)
+}
+
+test "the tugs can pull a crumpled boom off the net" {
+  var game = crumpled(1)
+  for hand in Hand.all { order_notches(edit game, hand, 3, 0) }
+  for _ in 0..60 { game.step() }
+  expect Hand.all.all(hand => game.rig.tug(hand).position.x > 14.0)
 }
