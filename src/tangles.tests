@@ -96,3 +96,19 @@ test "the tugs can pull a crumpled boom off the net" {
   for _ in 0..60 { game.step() }
   expect Hand.all.all(hand => game.rig.tug(hand).position.x > 14.0)
 }
+
+test "a tug that's ordered away from the net gets under way, however the ducks are wedged" {
+  set_time_limit(120s)
+  (east, south) = (each(2..=3), each(-3..=3))  // One notch is slower than the harbor draws.
+  for seed in 0..12 {
+    for movers in [Hand.all[..1], Hand.all[1..], Hand.all[..]] {
+      var game = crumpled(seed)
+      start = game.rig
+      for hand in movers { order_notches(edit game, hand, east, south) }
+      for _ in 0..20 { game.step() }
+      expect movers.all(
+        hand => distance(game.rig.tug(hand).position, start.tug(hand).position) > 0.1
+      )
+    }
+  }
+}
