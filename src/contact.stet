@@ -29,11 +29,20 @@ data Snags { shift: Vec, follows_tugs: Bool = false }
 
 // The ways that snags can move, in the order that's tried. They go along with the rest of the boom
 // if they can. But two snags on one link can't go different ways, so in a crushed pocket they may
-// all have to stay still while the tugs pull free.
+// all have to go with one tug, or all stay still while the tugs pull free.
 fn snag_choices(rig: Rig, proposed: Rig) -> List<Snags> {
+  shifts = List.filled_by(
+    link_count + 1,
+    joint => proposed.joints[joint].position - rig.joints[joint].position,
+  )
   var total = vec(0.0, 0.0)
-  for index, joint in rig.joints { total += proposed.joints[index].position - joint.position }
-  [Snags { shift: total / F64(link_count + 1), follows_tugs: true }, Snags { shift: vec(0.0, 0.0) }]
+  for shift in shifts { total += shift }
+  [
+    Snags { shift: total / F64(shifts.size), follows_tugs: true },
+    Snags { shift: shifts[0] },
+    Snags { shift: shifts[link_count] },
+    Snags { shift: vec(0.0, 0.0) },
+  ]
 }
 
 // `wishes` has the motion that each duck would have if there were no boom.
