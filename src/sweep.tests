@@ -1,3 +1,5 @@
+import ./rig { resting_at }
+
 // A straight boom that runs south from y = 0 to y = 20.
 fn straight(x: F64) -> Line {
   var line = [vec(x, 0.0); link_count + 1]
@@ -46,4 +48,24 @@ test "a boom that's held still against the ebb has the ebb's speed" {
     0.1,
   )
   expect speeds[middle] > speed_limit
+}
+
+// A tick in which link 10 of a boom that runs south has its two ends move at these velocities.
+fn swinging(start: Vec, north_end: Vec, south_end: Vec, water: Tide) -> Sweep {
+  before = List.filled_by(link_count + 1, joint => start + vec(0.0, F64(joint - 10) * 1.3))
+  after = List.filled_by(
+    link_count + 1,
+    joint => before[joint] + (if joint <= 10 { north_end } else { south_end }) * tick_seconds,
+  )
+  Sweep.between(
+    resting_at(before.map(at => (at.x, at.y))),
+    resting_at(after.map(at => (at.x, at.y))),
+    water,
+  )
+}
+
+test "a duck can't get under the still end of a link whose other end is racing" {
+  slack = Tide { strength: :neap, eddy_phase: 0.0, tick: 1100 }
+  sweep = swinging(vec(40.0, 22.0), vec(0.0, 0.0), vec(5.0 * knot, 0.0), slack)
+  expect not sweep.allows(vec(40.1, 22.05), vec(39.9, 22.05))
 }
