@@ -23,10 +23,35 @@ fn has_crossed(before: Game, after: Game, duck: Int, link: Int) -> Bool {
   (turn(c, d) - turn(a, b) - (turn(b, d) - turn(a, c))).abs() > pi
 }
 
-fn knots_through_water(before: Game, after: Game, link: Int) -> F64 {
-  from = (before.rig.joints[link].position + before.rig.joints[link + 1].position) / 2.0
-  to = (after.rig.joints[link].position + after.rig.joints[link + 1].position) / 2.0
-  ((to - from) * 20.0 - after.tide.current(to)).length() / 2.0
+fn spot_on(game: Game, link: Int, fraction: F64) -> Vec {
+  game.rig.joints[link].position * (1.0 - fraction) + game.rig.joints[link + 1].position * fraction
+}
+
+// In knots.
+fn through_water(before: Game, after: Game, link: Int, fraction: F64) -> Vec {
+  (from, to) = (spot_on(before, link, fraction), spot_on(after, link, fraction))
+  ((to - from) * 20.0 - after.tide.current(to)) / 2.0
+}
+
+// Returns how far along a link a duck went under it, which is where the two came closest.
+fn crossing_fraction(before: Game, after: Game, duck: Int, link: Int) -> F64 {
+  (from, to) = (before.flock.ducks[duck].motion.position, after.flock.ducks[duck].motion.position)
+  var closest = F64.infinity(), crossing = 0.0
+  for step in 0..=40 {
+    fraction = F64(step) / 40.0
+    (start, end) = (from - spot_on(before, link, fraction), to - spot_on(after, link, fraction))
+    gap = least_length(start, end)
+    if gap < closest { (closest, crossing) = (gap, fraction) }
+  }
+
+  crossing
+}
+
+// The shortest that a vector gets, as it changes steadily from `a` to `b`.
+fn least_length(a: Vec, b: Vec) -> F64 {
+  if a.dot(b - a) >= 0.0 { return a.length() }
+  if b.dot(a - b) >= 0.0 { return b.length() }
+  a.cross(b).abs() / (b - a).length()
 }
 
 data Record { slips: Int = 0, longest_stall: Int = 0, longest_boom: F64 = 0.0 }
@@ -36,7 +61,7 @@ fn check_tick(before: Game, after: Game, edit record: Record) {
   expect Hand.all.all(hand => bay.clearance(after.rig.tug(hand).position) > 1.0)
   expect after.rig.joints.all(joint => 8.0 < joint.position.x < 80.0)
   for link, tenths in after.sweep.speeds {
-    expect (F64(tenths) / 10.0).is_near(knots_through_water(before, after, link), 0.0500001)
+    expect (F64(tenths) / 10.0).is_near(through_water(before, after, link, 0.5).length(), 0.0500001)
   }
 
   tally = after.flock.tally()
@@ -56,7 +81,9 @@ fn check_tick(before: Game, after: Game, edit record: Record) {
 
     for link in 0..20 {
       if has_crossed(before, after, index, link) {
-        expect knots_through_water(before, after, link) > 2.0
+        expect through_water(before, after, link, 0.5).length() > 2.0
+        fraction = crossing_fraction(before, after, index, link)
+        expect through_water(before, after, link, fraction).length() > 2.0
         record.slips += 1
       }
     }

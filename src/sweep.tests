@@ -1,4 +1,6 @@
+import random
 import ./rig { resting_at }
+import ./tide { Strength }
 
 // A straight boom that runs south from y = 0 to y = 20.
 fn straight(x: F64) -> Line {
@@ -50,12 +52,12 @@ test "a boom that's held still against the ebb has the ebb's speed" {
   expect speeds[middle] > speed_limit
 }
 
-// A tick in which link 10 of a boom that runs south has its two ends move at these velocities.
-fn swinging(start: Vec, north_end: Vec, south_end: Vec, water: Tide) -> Sweep {
-  before = List.filled_by(link_count + 1, joint => start + vec(0.0, F64(joint - 10) * 1.3))
+// A tick in which link 10 of a straight boom has its two ends move at these velocities.
+fn swinging(start: Vec, along: Vec, near_end: Vec, far_end: Vec, water: Tide) -> Sweep {
+  before = List.filled_by(link_count + 1, joint => start + along * F64(joint - 10) * 1.3)
   after = List.filled_by(
     link_count + 1,
-    joint => before[joint] + (if joint <= 10 { north_end } else { south_end }) * tick_seconds,
+    joint => before[joint] + (if joint <= 10 { near_end } else { far_end }) * tick_seconds,
   )
   Sweep.between(
     resting_at(before.map(at => (at.x, at.y))),
@@ -66,6 +68,38 @@ fn swinging(start: Vec, north_end: Vec, south_end: Vec, water: Tide) -> Sweep {
 
 test "a duck can't get under the still end of a link whose other end is racing" {
   slack = Tide { strength: :neap, eddy_phase: 0.0, tick: 1100 }
-  sweep = swinging(vec(40.0, 22.0), vec(0.0, 0.0), vec(5.0 * knot, 0.0), slack)
+  sweep = swinging(vec(40.0, 22.0), vec(0.0, 1.0), vec(0.0, 0.0), vec(5.0 * knot, 0.0), slack)
   expect not sweep.allows(vec(40.1, 22.05), vec(39.9, 22.05))
+}
+
+// The water's speed changes fastest along a link at the harbor's mouth, so half of the links are
+// there.
+test "a duck gets under at a spot only if that spot is over the limit, and can if the whole link is" (
+  seed: Int,
+) {
+  var rng = random.new(seed)
+  for _ in 0..50 {
+    water = Tide {
+      strength: Strength.all[rng.below(3)],
+      eddy_phase: rng.float() * 6.0,
+      tick: Size(rng.below(3601)),
+    }
+
+    start = vec(14.0 + rng.float() * if rng.chance(0.5) { 11.0 } else { 60.0 }, 22.0)
+    along = vec(rng.float() - 0.5, rng.float() - 0.5).normalize_or_zero()
+    velocities =
+      [0, 1].map(_ => water.current(start) + vec(rng.float() - 0.5, rng.float() - 0.5) * 8.0 * knot)
+    sweep = swinging(start, along, velocities[0], velocities[1], water)
+    spots = List.filled_by(50, step => {
+      fraction = (F64(step) + 0.5) / 50.0
+      from = start + along * 1.3 * fraction
+      velocity = velocities[0].mix(velocities[1], fraction)
+      to = from + velocity / 20.0
+      aside = vec(along.y, -along.x) * 0.001
+      (sweep.allows(from + aside, to - aside), (velocity - water.current(to)).length() / 2.0)
+    })
+
+    expect spots.all(((gets_under, knots)) => knots > 2.0 or not gets_under)
+    if spots.all(((_, knots)) => knots > 2.2) { expect spots.all(((gets_under, _)) => gets_under) }
+  }
 }
