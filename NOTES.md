@@ -15,7 +15,7 @@
 8. Two notches keeps the boom within the limit on a straight tow in open water, on any heading, while it trails behind.
 
 ## Other rules
-- The boom's speed is measured at the middle of each of its 20 links, to the nearest tenth of a knot. The gauge shows the fastest link. Exactly 2.0 holds every duck.
+- The speed of each of the boom's 20 links is that of its slowest spot, to the nearest tenth of a knot. So a link that swings about one end holds its ducks. The gauge shows the fastest link. Exactly 2.0 holds every duck.
 - A cell that a fast link shares with a slow one shows foam. A tug hides the boom that's under its hull, foam and all, though the gauge still warns.
 - Over the limit, ducks go under by degrees: a few at 2.1 knots, and all of them from 2.7.
 - A round ends at low water, or sooner if the container is empty and no duck is afloat. Ducks that are left at low water stay counted as afloat, and score nothing.

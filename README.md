@@ -45,7 +45,7 @@ Tap the keys, and don't hold them. Each tap adds a notch of speed that way, up t
 
 - Each `2` is a duck. Run out past them, open the mouth, and tow home. A wide mouth gathers more, but slows the tugs.
 - Two notches is safe for a straight tow in open water, on any heading, with the boom trailing behind. Watch the gauge when you turn, brush the land or enter the harbor, where the boom can move faster through the water than the tugs do.
-- Wherever the boom goes over 2.0 knots through the water it turns to foam (`≈`), and ducks start to slip under.
+- Wherever a whole link of the boom goes over 2.0 knots through the water it turns to foam (`≈`), and ducks start to slip under.
 - Bring the tugs up to the net and wait a moment. The harbor draws the load into the pen.
 
 ## What's proved

@@ -33,6 +33,11 @@ fn through_water(before: Game, after: Game, link: Int, fraction: F64) -> Vec {
   ((to - from) * 20.0 - after.tide.current(to)) / 2.0
 }
 
+fn slowest_knots(before: Game, after: Game, link: Int) -> F64 {
+  flows = [0.0, 0.25, 0.5, 0.75, 1.0].map(fraction => through_water(before, after, link, fraction))
+  List.filled_by(4, at => least_length(flows[at], flows[at + 1])).min() else panic("there are four")
+}
+
 // Returns how far along a link a duck went under it, which is where the two came closest.
 fn crossing_fraction(before: Game, after: Game, duck: Int, link: Int) -> F64 {
   (from, to) = (before.flock.ducks[duck].motion.position, after.flock.ducks[duck].motion.position)
@@ -61,7 +66,7 @@ fn check_tick(before: Game, after: Game, edit record: Record) {
   expect Hand.all.all(hand => bay.clearance(after.rig.tug(hand).position) > 1.0)
   expect after.rig.joints.all(joint => 8.0 < joint.position.x < 80.0)
   for link, tenths in after.sweep.speeds {
-    expect (F64(tenths) / 10.0).is_near(through_water(before, after, link, 0.5).length(), 0.0500001)
+    expect (F64(tenths) / 10.0).is_near(slowest_knots(before, after, link), 0.0500001)
   }
 
   tally = after.flock.tally()

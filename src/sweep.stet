@@ -1,5 +1,5 @@
 // The boom's movement over one tick, and the rule for when a duck may cross it.
-import ./geometry { Vec, vec }
+import ./geometry { Vec, vec, nearest_on_segment }
 import ./rig { Rig, link_count }
 import ./tide { Tide, knot, tick_seconds }
 
@@ -12,7 +12,8 @@ pub const speed_limit: Tenths = 20
 pub type Link = Int where 0 <= it < link_count
 pub type Line = [Vec; link_count + 1]
 
-// `speeds` says how fast the middle of each link moves through the water.
+// `speeds` says how fast the slowest spot on each link moves through the water. So if a link is
+// over the limit, then so is whatever part of it a duck goes under.
 pub data Sweep { before: Line, after: Line, speeds: [Tenths; link_count] }
 
 pub fn Sweep.between(before: Rig, after: Rig, water: Tide) -> Sweep {
@@ -23,13 +24,32 @@ pub fn Sweep.between(before: Rig, after: Rig, water: Tide) -> Sweep {
 
   var sweep = Sweep { before: line_of(before), after: line_of(after), speeds: [0; link_count] }
   for link in 0..link_count {
-    (from, to) = (point_on(sweep.before, link, 0.5), point_on(sweep.after, link, 0.5))
-    through_water = (to - from) / tick_seconds - water.current(to)
-    tenths = through_water.length() / knot * 10.0
+    tenths = sweep.slowest_speed(link, water) / knot * 10.0
     sweep.speeds[link] = tenths.round().to_int() else panic("the boom's speed isn't finite")
   }
 
   sweep
+}
+
+// A link is measured in pieces, since the current changes along it. Within a piece it's taken to
+// change steadily, which is out by less than the gauge's rounding, even at the harbor's mouth.
+const pieces = 4
+
+fn Sweep.slowest_speed(self, link: Link, water: Tide) -> F64 {
+  var slowest = F64.infinity(), start = @through_water(link, 0.0, water)
+  for piece in 1..=pieces {
+    end = @through_water(link, F64(piece) / F64(pieces), water)
+    slowest = min(slowest, nearest_on_segment(vec(0.0, 0.0), start, end).length())
+    start = end
+  }
+
+  slowest
+}
+
+// The velocity through the water of one spot on a link.
+fn Sweep.through_water(self, link: Link, fraction: F64, water: Tide) -> Vec {
+  (from, to) = (point_on(@before, link, fraction), point_on(@after, link, fraction))
+  (to - from) / tick_seconds - water.current(to)
 }
 
 fn line_of(rig: Rig) -> Line {
