@@ -325,3 +325,8 @@ test "a round ends early when its last duck is penned or lost, and that duck is 
   expect screen.contains("Your best on a neap tide: {penned} ") and screen.contains("0:30")
   expect player.press("\r").contains("cast off")
 }
+
+test "Esc pauses even while the other hand is steering" {
+  var player = Player.new()
+  expect player.press("\x1bj").contains("Paused")
+}
