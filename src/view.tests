@@ -330,3 +330,27 @@ test "Esc pauses even while the other hand is steering" {
   var player = Player.new()
   expect player.press("\x1bj").contains("Paused")
 }
+
+const steering_keys = [
+  "w", "a", "s", "d", "e", "i", "j", "k", "l", "u", "D", "K", " ", "\x1b[A", "\x1b[B", "\x1b[C",
+  "\x1b[D",
+]
+
+test "a key that pauses or carries on, and one that steers, do the same together as apart" {
+  (opening, pause_key) = (each("ddll", "ddllp"), each("p", "\x1b", "\r"))
+  for key in steering_keys {
+    for (first, second) in [(pause_key, key), (key, pause_key)] {
+      var together = Player.new((20, 8)), apart = Player.new((20, 8))
+      _ = together.press(opening + first + second)
+      for keys in [opening, first, second] { _ = apart.press(keys) }
+      expect together.app.phase == apart.app.phase and is_same(together.app.game, apart.app.game)
+    }
+  }
+}
+
+test "Alt and a key can't quit or restart a round" {
+  var player = Player.new()
+  _ = player.wait(1s)
+  _ = player.press(each("", "p") + each("\x1bq", "\x1br", "\x1bQ", "\x1bR"))
+  expect not player.session.has_quit() and player.app.game.tide.tick == 20
+}
