@@ -23,4 +23,5 @@
 - The three notches are 0.8, 1.65 and 3.5 knots through the water on any heading, less the boom's drag.
 - A stopped tug drifts with the water. Tugs and the boom can't enter the pen or leave the bay, and hitting land does no damage.
 - Tugs bump each other, but pass over ducks and over the boom. A duck that's caught in a tangle snags the boom, which may stretch for a moment.
+- Alt and a key counts as Esc, since a terminal sends them alike. The key itself then counts only if it steers.
 - 60, 110 and 160 penned ducks earn one, two and three stars. The best score on each tide lasts until the program ends, and nothing is saved.

@@ -31,8 +31,12 @@ table order_for(key: Key) -> (Hand, Command)? {
 // This runs again after every key or timer, so change the state only inside a handler.
 pub fn show(edit app: App) {
   ui.intercept_keys(event => {
-    :key(key, :plain | :shift) = event else return false
-    press(edit app, ignoring_case(key))
+    match event {
+      :key(key, :plain | :shift) => press(edit app, ignoring_case(key))
+      :key(key, :alt | :alt_shift) => press_escape_and(edit app, ignoring_case(key))
+      else => return false
+    }
+
     true
   })
 
@@ -90,6 +94,13 @@ fn press(edit app: App, key: Key) {
     (_, :char('q')) => ui.quit()
     else => {}
   }
+}
+
+// Esc and a key that comes just after it look the same as Alt and that key. The second counts only
+// if it steers, so that a real Alt-q or Alt-r can't throw the round away.
+fn press_escape_and(edit app: App, key: Key) {
+  press(edit app, :escape)
+  if order_for(key) is not none or key is :char(' ') { press(edit app, key) }
 }
 
 fn draw_scene(edit frame: Frame, game: Game) {
