@@ -44,7 +44,8 @@ It's best at 80 by 24 or larger, with 256 colors, and scales to fit the terminal
 Tap the keys, and don't hold them. Each tap adds a notch of speed that way, up to three, and the tug keeps going. On a slanting course the larger of its two orders sets the speed, and the arrows off its bow show that. Space stops both tugs. `p`, Esc or `q` pauses, and from there `q` quits and `r` starts again. Before a round, `1`, `2` and `3` choose a stronger or weaker ebb.
 
 - Each `2` is a duck. Run out past them, open the mouth, and tow home. A wide mouth gathers more, but slows the tugs.
-- Two notches is safe for a straight tow in open water, on any heading, with the boom trailing behind. Watch the gauge when you turn, brush the land or enter the harbor, where the boom can move faster through the water than the tugs do.
+- Two notches is usually safe for a straight tow in open water, on any heading, with the boom trailing behind. Watch the gauge when you turn, brush the land, enter the harbor or tow with a narrow mouth in a strong ebb, since the boom can then move faster through the water than the tugs do.
+- Don't cross the tugs or let the boom twist. A tangle can wring out a whole load, even at one notch.
 - Wherever a whole link of the boom goes over 2.0 knots through the water it turns to foam (`≈`), and ducks start to slip under.
 - Bring the tugs up to the net and wait a moment. The harbor draws the load into the pen.
 
@@ -65,7 +66,7 @@ The first three hold because they're checked on every tick: the physics proposes
 - Measuring a link's speed, and the geometry that says whether a duck has crossed it. Whole rounds of wild steering are checked against a separate version of both.
 - Where the land and the pen are, that no duck hops over land within a tick, and that the tugs and the boom stay out of the pen and inside the bay. Loaded booms are rammed into the quay's corners, the container and the net, and ducks are shoved into the coast's crevices.
 - That refused moves don't jam the tugs, in those same rounds and rammings.
-- That two notches is safe in open water: on all 16 headings, with mouths from 3 to 22 m, at flood, slack and ebb, and with the pocket starting up to 45° off dead astern.
+- That two notches is safe in open water with an untangled boom: on all 16 headings, with mouths from 3 to 22 m, at flood, slack and ebb, and with the pocket starting up to 45° off dead astern.
 - That ducks go under by degrees from 2.1 to 2.7 knots, and that 25 spill every 15 seconds.
 - That the boom bellies, that a wide mouth drags harder, and that careful towing beats racing and dawdling.
 - The tide, the timer that plays 20 ticks a second, `--seed` and everything on the screen. That includes the gauge at 2.0 and 2.1 knots, which links have foam, the arrows off each bow, the stars and the score of a round that ends early.
