@@ -21,8 +21,8 @@
 - Over the limit, ducks go under by degrees: a few at 2.1 knots, and all of them from 2.7.
 - A round ends at low water, or sooner if the container is empty and no duck is afloat. Ducks that are left at low water stay counted as afloat, and score nothing.
 - The container spills 25 ducks every 15 seconds until it's empty.
-- The three notches are 0.8, 1.65 and 3.5 knots through the water on any heading, less the boom's drag.
+- The three notches are 0.8, 1.65 and 3.5 knots through the water on any heading, less the boom's drag. The harbor draws at 1.2 knots, so it takes two notches to leave the net.
 - A stopped tug drifts with the water. Tugs and the boom can't enter the pen or leave the bay, and hitting land does no damage.
-- Tugs bump each other, but pass over ducks and over the boom. A duck that's caught in a tangle snags the boom, which may stretch for a moment.
+- Tugs bump each other, but pass over ducks and over the boom. A duck that's caught in a tangle snags the boom. The snag goes along with the rest of the boom where it can, and the boom may stretch for a second or two and then whip back.
 - Alt and a key counts as Esc, since a terminal sends them alike. The key itself then counts only if it steers.
 - 60, 110 and 160 penned ducks earn one, two and three stars. The best score on each tide lasts until the program ends, and nothing is saved.

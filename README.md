@@ -50,7 +50,7 @@ Tap the keys, and don't hold them. Each tap adds a notch of speed that way, up t
 - Bring the tugs up to the net and wait a moment. The harbor draws the load into the pen.
 
 ## What's proved
-- A duck crosses a link of the boom only when that link's speed is over 2.0 knots. So while the whole boom is within the limit, the only way out of the pocket is through its mouth.
+- A duck crosses a link of the boom only when that link's measured speed is over 2.0 knots. So while no link is over the limit, the only way out of the pocket is through its mouth. That the very spot where it crosses is over the limit too is only tested.
 - The tugs are never more than the boom's 26 m apart.
 - No tick leaves a duck, or the middle of a tug, on land.
 - The gauge's speed is that of the fastest link, and its verdict is TOO FAST exactly when that's over 2.0 knots. So no duck slips under without that verdict. Putting them on the screen is only tested.
@@ -63,10 +63,12 @@ Tap the keys, and don't hold them. Each tap adds a notch of speed that way, up t
 The first three hold because they're checked on every tick: the physics proposes moves, and one that would break a rule is refused. The proofs cover the ticks that finish, and don't rule out a panic, such as for a speed that isn't a finite number.
 
 ## What's only tested
-- Measuring a link's speed, and the geometry that says whether a duck has crossed it. Whole rounds of wild steering are checked against a separate version of both.
+- Measuring a link's speed, and the geometry that says whether a duck has crossed it. Whole rounds of wild steering are checked against a separate version of both, and against the speed of the spot where each duck went under.
 - Where the land and the pen are, that no duck hops over land within a tick, and that the tugs and the boom stay out of the pen and inside the bay. Loaded booms are rammed into the quay's corners, the container and the net, and ducks are shoved into the coast's crevices.
-- That refused moves don't jam the tugs, in those same rounds and rammings.
+- That refused moves don't jam the tugs, in those same rounds and rammings, and with a boom that's crumpled against the net.
+- That a snag doesn't put a drifting boom over the limit, at any tide.
 - That two notches is safe in open water with an untangled boom: on all 16 headings, with mouths from 3 to 22 m, at flood, slack and ebb, and with the pocket starting up to 45° off dead astern.
 - That ducks go under by degrees from 2.1 to 2.7 knots, and that 25 spill every 15 seconds.
 - That the boom bellies, that a wide mouth drags harder, and that careful towing beats racing and dawdling.
+- That Esc and a steering key both count when they're pressed together.
 - The tide, the timer that plays 20 ticks a second, `--seed` and everything on the screen. That includes the gauge at 2.0 and 2.1 knots, which links have foam, the arrows off each bow, the stars and the score of a round that ends early.
