@@ -31,6 +31,9 @@ pub fn with_load(water: Tide, rig: Rig, load: Int) -> Game {
   staged(water, rig, flock)
 }
 
+// How many ducks went under the boom in the last tick.
+pub fn slips(game: Game) -> Int { game.splashes.count(splash => splash.tick == game.tide.tick) }
+
 // Whether the boom and its mouth go all the way around a point.
 pub fn encloses(rig: Rig, point: Vec) -> Bool {
   var angle = 0.0

@@ -40,6 +40,13 @@ fn Player.press(edit self, keys: Str) -> Text {
   @screen()
 }
 
+// For other modules' tests, which have no Player.
+pub fn type_keys(edit app: App, keys: Str) {
+  var player = Player { app, session: ui.Session.new((80, 24)) }
+  _ = player.press(keys)
+  app = player.app
+}
+
 // The notches east and south of the left tug, and then of the right.
 fn orders_after(keys: Str) -> [Int; 4] {
   var player = Player.new()
@@ -109,7 +116,7 @@ test "the limit is shown, and the gauge and the boom both warn when it's passed"
   expect eager.contains("Boom  {(F64(speed) / 10.0).to_fixed(1)} kn")
 }
 
-fn screen_of(game: Game, size: (Int, Int) = (80, 24)) -> List<Text> {
+pub fn screen_of(game: Game, size: (Int, Int) = (80, 24)) -> List<Text> {
   var session = ui.Session.new(size)
   frame = session.render((edit provider) => with ui.View = edit provider { show_round(game) })
   frame.text().lines().map(line => Text(line))

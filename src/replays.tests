@@ -1,0 +1,60 @@
+// Rounds on the neap tide that a player can repeat, key for key, with `--seed`.
+import ./app { App }
+import ./game { Game }
+import ./staging { encloses, slips }
+import ./view { screen_of, type_keys }
+
+data Replay { game: Game, slips: Int }
+
+fn clock(game: Game) -> Text {
+  left = game.tide.seconds_left()
+  "{left / 60}:{(left % 60).zero_pad(2)}"
+}
+
+// Types each run of keys as the clock first shows its time.
+fn replay(seed: Int, script: [(Str, Str)], until: Str) -> Replay {
+  var app = App.new(seed), typed = 0, slipped = 0
+  type_keys(edit app, "\r")
+  while clock(app.game) != until {
+    if script.get(typed) is some((time, keys)) and clock(app.game) == time {
+      type_keys(edit app, keys)
+      typed += 1
+    }
+
+    app.tick()
+    slipped += slips(app.game)
+  }
+
+  expect typed == script.size
+  Replay { game: app.game, slips: slipped }
+}
+
+test "circling a raft at one notch loses no duck" {
+  expect replay(4, [("3:00", "dl"), ("2:40", "si")], until: "2:25").slips == 0
+}
+
+const one_tug_circles = [("3:00", "dl"), ("2:40", " i")]
+
+test "one tug can circle a raft at one notch, and it still shows as a raft" {
+  Replay { game, slips: slipped } = replay(4, one_tug_circles, until: "2:25")
+  expect slipped == 0
+
+  // A cell is a meter wide and two high. One that's under the boom or a hull doesn't show a duck.
+  load = game.flock.ducks.map(duck => duck.motion.position).filter(at => encloses(game.rig, at))
+  cells =
+    Set.of(load.map(at => (at.x.floor().to_int_clamped(), (at.y / 2.0).floor().to_int_clamped())))
+  screen = screen_of(game)
+  expect load.size >= 15 and cells.size >= 7
+  expect cells.any(((column, row)) => screen[row + 2].char_list()[column] == '2')
+}
+
+test "closing the mouth and turning for home at one notch loses no duck" {
+  script = [("3:00", "dl"), ("2:40", " si"), ("2:35", " aj")]
+  expect replay(3, script, until: "2:20").slips == 0
+}
+
+test "a tug can steer back out of a full loop" {
+  looped = replay(4, one_tug_circles, until: "2:25").game
+  freed = replay(4, one_tug_circles + [("2:25", " kk")], until: "2:22").game
+  expect freed.rig.tug(:right).position.y - looped.rig.tug(:right).position.y >= 3.0
+}
