@@ -1,11 +1,10 @@
 // The briefing and README.md say that two notches is usually safe for a straight tow in open water,
 // with the boom trailing behind. These tests hold them to it, for a boom that starts untangled.
 import math { pi }
-import ./bay
 import ./game { Game }
 import ./geometry { vec }
 import ./rig { Hand, laid_out }
-import ./staging { encloses, order_notches, with_load }
+import ./staging { encloses, is_in_open_water, order_notches, with_load }
 import ./tide { Tide }
 
 // Every order, east and south, that puts two arrows off the bow.
@@ -18,13 +17,6 @@ expect two_notches.size == 16
 const flood = Tide { strength: :neap, eddy_phase: 0.0, tick: 0 }
 const slack = Tide { strength: :mean, eddy_phase: 2.0, tick: 1100 }
 const ebb = Tide { strength: :spring, eddy_phase: 4.0, tick: 2400 }
-
-// Whether nothing is touching the land, or has reached the harbor's shelter or the edge of the map.
-fn is_in_open_water(game: Game) -> Bool {
-  game.rig.joints.all(
-    joint => bay.clearance(joint.position) > 1.6 and 24.0 < joint.position.x < 78.0
-  )
-}
 
 // Tows a load until the open water runs out, and checks the gauge on every tick. The pocket starts
 // `skew` radians off from dead astern.

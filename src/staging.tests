@@ -1,5 +1,6 @@
 // Helpers for tests that begin in the middle of a tow.
 import math { pi }
+import ./bay
 import ./flock { Flock, Motion }
 import ./game { Game, staged }
 import ./geometry { Vec, vec }
@@ -29,6 +30,13 @@ pub fn with_load(water: Tide, rig: Rig, load: Int) -> Game {
   }
 
   staged(water, rig, flock)
+}
+
+// Whether nothing is touching the land, or has reached the harbor's shelter or the edge of the map.
+pub fn is_in_open_water(game: Game) -> Bool {
+  game.rig.joints.all(
+    joint => bay.clearance(joint.position) > 1.6 and 24.0 < joint.position.x < 78.0
+  )
 }
 
 // How many ducks went under the boom in the last tick.

@@ -1,0 +1,69 @@
+// A player who never hurries isn't punished, however the boom gets tangled. These tests draw the
+// orders at random.
+import math { tau }
+import random
+import ./game { Game }
+import ./geometry { vec }
+import ./rig { Hand, laid_out }
+import ./staging { is_in_open_water, order_notches, slips, with_load }
+import ./tide { Strength, Tide }
+
+fn change_course(edit game: Game, notches: Int, edit rng: random.Rng) {
+  for hand in Hand.all {
+    (east, south) = (rng.below(notches * 2 + 1), rng.below(notches * 2 + 1))
+    order_notches(edit game, hand, east - notches, south - notches)
+  }
+}
+
+// Returns a round with a load of any size in the middle of the bay, at any state of any tide.
+fn loaded_anyhow(edit rng: random.Rng) -> Game {
+  water = Tide {
+    strength: Strength.all[rng.below(3)],
+    eddy_phase: rng.float() * tau,
+    tick: Size(rng.below(3000)),
+  }
+
+  angle = rng.float() * tau
+  facing = vec(angle.cos(), angle.sin())
+  rig = laid_out(vec(45.0, 23.0) + facing * 4.0, facing, 4.0 + rng.float() * 14.0, water)
+  with_load(water, rig, [1, 2, 4, 8, 15, 30, 60][rng.below(7)])
+}
+
+test "in open water, one notch never puts the boom over the limit, or a duck under it" {
+  set_time_limit(120s)
+  batch = each(0..8)
+  var ticks = 0
+  for seed in batch * 20..batch * 20 + 20 {
+    var rng = random.new(seed), game = loaded_anyhow(edit rng)
+    for tick in 0..600 {
+      if tick == 0 or rng.chance(0.006) { change_course(edit game, 1, edit rng) }
+      game.step()
+      if not is_in_open_water(game) { break }
+      expect slips(game) == 0 and game.sweep.top_speed() <= 20
+      ticks += 1
+    }
+  }
+
+  expect ticks > 4000  // Otherwise the open water ran out too soon to try the rule.
+}
+
+// Runs out to the first rafts, and changes course four times in about a minute.
+fn slipped_at_one_notch(seed: Int) -> Int {
+  var game = Game.new(:neap, seed), rng = random.new(seed + 1000), slipped = 0
+  for hand in Hand.all { game.steer(hand, :east) }
+  for leg in 0..=4 {
+    if leg > 0 { change_course(edit game, 1, edit rng) }
+    ticks = if leg == 0 { 300 + rng.below(160) } else { 60 + rng.below(280) }
+    for _ in 0..ticks {
+      game.step()
+      slipped += slips(game)
+    }
+  }
+
+  slipped
+}
+
+test "at most 1 in 100 runs at one notch loses ten ducks, land and all" {
+  set_time_limit(240s)
+  expect List.filled_by(100, seed => slipped_at_one_notch(seed)).count(lost => lost >= 10) <= 1
+}
