@@ -1,10 +1,10 @@
 // Rounds on the neap tide that a player can repeat, key for key, with `--seed`.
 import ./app { App }
 import ./game { Game }
-import ./staging { encloses, slips }
+import ./staging { encloses, measured, slips }
 import ./view { screen_of, type_keys }
 
-data Replay { game: Game, slips: Int }
+data Replay { game: Game, slips: Int, top_speed: Int, longest_boom: F64 }
 
 fn clock(game: Game) -> Text {
   left = game.tide.seconds_left()
@@ -13,7 +13,7 @@ fn clock(game: Game) -> Text {
 
 // Types each run of keys as the clock first shows its time.
 fn replay(seed: Int, script: [(Str, Str)], until: Str) -> Replay {
-  var app = App.new(seed), typed = 0, slipped = 0
+  var app = App.new(seed), typed = 0, slipped = 0, top_speed = 0, longest_boom = 0.0
   type_keys(edit app, "\r")
   while clock(app.game) != until {
     if script.get(typed) is some((time, keys)) and clock(app.game) == time {
@@ -23,10 +23,12 @@ fn replay(seed: Int, script: [(Str, Str)], until: Str) -> Replay {
 
     app.tick()
     slipped += slips(app.game)
+    top_speed = max(top_speed, app.game.sweep.top_speed())
+    longest_boom = max(longest_boom, measured(app.game.rig))
   }
 
   expect typed == script.size
-  Replay { game: app.game, slips: slipped }
+  Replay { game: app.game, slips: slipped, top_speed, longest_boom }
 }
 
 test "circling a raft at one notch loses no duck" {
@@ -36,7 +38,7 @@ test "circling a raft at one notch loses no duck" {
 const one_tug_circles = [("3:00", "dl"), ("2:40", " i")]
 
 test "one tug can circle a raft at one notch, and it still shows as a raft" {
-  Replay { game, slips: slipped } = replay(4, one_tug_circles, until: "2:25")
+  Replay { game, slips: slipped, .. } = replay(4, one_tug_circles, until: "2:25")
   expect slipped == 0
 
   // A cell is a meter wide and two high. One that's under the boom or a hull doesn't show a duck.
@@ -57,4 +59,16 @@ test "a tug can steer back out of a full loop" {
   looped = replay(4, one_tug_circles, until: "2:25").game
   freed = replay(4, one_tug_circles + [("2:25", " kk")], until: "2:22").game
   expect freed.rig.tug(:right).position.y - looped.rig.tug(:right).position.y >= 3.0
+}
+
+test "turning a tangle for home at two notches doesn't whip the boom" {
+  script = [("3:00", "dl"), ("2:40", " si"), ("2:37", " aajj")]
+  expect replay(1, script, until: "2:20").top_speed <= 100
+}
+
+test "a tangle at two notches neither stretches the boom nor whips it" {
+  script = [("3:00", "ddll"), ("2:50", " assjjkk"), ("2:41", " ssli"), ("2:34", " ddwlkk")]
+  played = replay(2, script, until: "2:24")
+  expect played.longest_boom <= 28.0
+  expect played.top_speed <= 100
 }

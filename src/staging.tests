@@ -39,6 +39,13 @@ pub fn is_in_open_water(game: Game) -> Bool {
   )
 }
 
+// The boom's length along its links.
+pub fn measured(rig: Rig) -> F64 {
+  List
+    .filled_by(20, link => (rig.joints[link + 1].position - rig.joints[link].position).length())
+    .sum()
+}
+
 // How many ducks went under the boom in the last tick.
 pub fn slips(game: Game) -> Int { game.splashes.count(splash => splash.tick == game.tide.tick) }
 
