@@ -51,6 +51,7 @@ pub fn settle(rig: Rig, water: Tide, ducks: [Duck], wishes: [Motion]) -> Outcome
   claim identical(result.sweep, Sweep.between(rig, result.rig, water))
   claim obeys(result.sweep, ducks, result.motions)
   claim has_same_orders(result.rig, rig)  // even if the boom snags, or the tick is refused
+  claim never_whips(rig, result.rig, result.sweep)
 
   proposed = rig.advanced(water)
   for snags in snag_choices(rig, proposed) {
@@ -108,6 +109,14 @@ pub spec fn obeys(sweep: Sweep, ducks: [Duck], motions: [Motion]) -> Bool {
   motions.size == ducks.size and every index, duck in ducks {
     (if duck.fate is :afloat { sweep.allows(duck.motion.position, motions[index].position) })
       and (if bay.is_water(duck.motion.position) { bay.is_water(motions[index].position) })
+  }
+}
+
+// Whether the gauge reads at most 10 knots, if neither tug is above two notches. When a tick is
+// refused the boom stands still, and the gauge reads only the current.
+pub spec fn never_whips(before: Rig, after: Rig, sweep: Sweep) -> Bool {
+  if before.left.notches() <= 2 and before.right.notches() <= 2 {
+    sweep.top_speed() <= 100 or identical(after, before.halted())
   }
 }
 

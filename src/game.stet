@@ -64,6 +64,9 @@ pub fn Game.step(edit self) {
     @sweep.allows(bay.crack, @flock.ducks[index].motion.position)
   }
 
+  // At two notches or less, a boom that moves never reads over 10 knots.
+  claim if not (old self).is_over() { contact.never_whips(old @rig, @rig, @sweep) }
+
   // A duck that's penned or gone to sea stays so.
   claim @flock.ducks.size >= (old @flock.ducks).size
   claim every index, duck in old @flock.ducks {

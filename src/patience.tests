@@ -5,7 +5,7 @@ import random
 import ./game { Game }
 import ./geometry { vec }
 import ./rig { Hand, laid_out }
-import ./staging { is_in_open_water, order_notches, slips, with_load }
+import ./staging { is_in_open_water, measured, order_notches, slips, with_load }
 import ./tide { Strength, Tide }
 
 fn change_course(edit game: Game, notches: Int, edit rng: random.Rng) {
@@ -66,4 +66,17 @@ fn slipped_at_one_notch(seed: Int) -> Int {
 test "at most 1 in 100 runs at one notch loses ten ducks, land and all" {
   set_time_limit(240s)
   expect List.filled_by(100, seed => slipped_at_one_notch(seed)).count(lost => lost >= 10) <= 1
+}
+
+test "two notches never stretches the boom past 28 m or reads over 10 knots, land and all" {
+  set_time_limit(120s)
+  batch = each(0..8)
+  for seed in batch * 8..batch * 8 + 8 {
+    var rng = random.new(seed), game = loaded_anyhow(edit rng)
+    for tick in 0..600 {
+      if tick == 0 or rng.chance(0.01) { change_course(edit game, 2, edit rng) }
+      game.step()
+      expect measured(game.rig) <= 28.0 and game.sweep.top_speed() <= 100
+    }
+  }
 }

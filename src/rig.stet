@@ -40,6 +40,18 @@ pub type Rig { pub readonly joints: Chain, pub readonly left: Helm, pub readonly
   // Neither is ever on land.
   claim bay.is_water(@joints[0].position) and bay.is_water(@joints[link_count].position)
 
+  // However it's pulled, the boom measures at most 28 m along its links.
+  claim length_of(@joints) <= 28.0
+
+fn length_of(joints: Chain) -> F64 {
+  var length = 0.0
+  for link in 0..link_count {
+    length += distance(joints[link].position, joints[link + 1].position)
+  }
+
+  length
+}
+
 // Lays the boom out in a half circle outside the harbor, with its mouth to the east.
 pub fn Rig.new() -> Rig {
   var joints = [Joint { position: vec(32.0, 14.0) }; link_count + 1]

@@ -8,7 +8,7 @@ import ./game { Game }
 import ./geometry { Vec, distance, vec }
 import ./helm { Command }
 import ./rig { Hand, laid_out }
-import ./staging { order_notches, with_load }
+import ./staging { measured, order_notches, with_load }
 import ./tide { Strength, Tide }
 
 fn turn(from: Vec, to: Vec) -> F64 { from.cross(to).atan2(from.dot(to)) }
@@ -59,10 +59,11 @@ fn least_length(a: Vec, b: Vec) -> F64 {
   a.cross(b).abs() / (b - a).length()
 }
 
-data Record { slips: Int = 0, longest_stall: Int = 0, longest_boom: F64 = 0.0 }
+data Record { slips: Int = 0, longest_stall: Int = 0 }
 
 fn check_tick(before: Game, after: Game, edit record: Record) {
   expect (after.rig.tug(:left).position - after.rig.tug(:right).position).length() <= 26.0
+  expect measured(after.rig) <= 28.0
   expect Hand.all.all(hand => bay.clearance(after.rig.tug(hand).position) > 1.0)
   expect after.rig.joints.all(joint => 8.0 < joint.position.x < 80.0)
   for link, tenths in after.sweep.speeds {
@@ -93,14 +94,6 @@ fn check_tick(before: Game, after: Game, edit record: Record) {
       }
     }
   }
-
-  length = List
-    .filled_by(
-      20,
-      link => (after.rig.joints[link + 1].position - after.rig.joints[link].position).length(),
-    )
-    .sum()
-  record.longest_boom = max(record.longest_boom, length)
 }
 
 // Every second or so, one tug gets a new order. Half of those head for a duck, to keep the boom
@@ -135,7 +128,6 @@ test "the rules hold on every tick of a wild round, and no tangle jams the tugs"
   record = play_wildly(Strength.all[seed % 3], seed)
   expect record.slips > 20  // Otherwise the round didn't try the rule.
   expect record.longest_stall <= 2
-  expect record.longest_boom < 30.0  // A snag stretches it for a moment.
 }
 
 table Obstacle      | x: F64 | y: F64 {
