@@ -4,12 +4,10 @@ import ./bay
 import ./drift
 import ./flock { Duck, Motion }
 import ./geometry { Vec, vec, distance, nearest_fraction }
+import ./raft { Raft, duck_mass, reach, standoff }
 import ./rig { Rig, has_same_orders, link_count }
-import ./sweep { Link, Sweep, allows_rest, point_on, speed_limit }
+import ./sweep { Link, Sweep, Tenths, allows_rest, point_on, speed_limit }
 import ./tide { Tide, tick_seconds }
-
-const standoff = 0.65  // A duck rests this far from the middle of the boom.
-const reach = 2.0      // A link that's farther than this from a duck doesn't push it.
 
 // Ducks go under at one of this many speeds, a tenth of a knot apart from the limit up. So a little
 // haste loses a few, and a lot loses them all.
@@ -23,39 +21,26 @@ const nudges = List.filled_by(64, index => {
 
 pub data Outcome { rig: Rig, sweep: Sweep, motions: List<Motion> }
 
-// How far snags move in a tick. With `follows_tugs`, one at a tug's stern goes along with that tug
-// instead, or else a single duck could stop a boat.
-data Snags { shift: Vec, follows_tugs: Bool = false }
-
-// The ways that snags can move, in the order that's tried. They go along with the rest of the boom
-// if they can. But two snags on one link can't go different ways, so in a crushed pocket they may
-// all have to go with one tug, or all stay still while the tugs pull free.
-fn snag_choices(rig: Rig, proposed: Rig) -> List<Snags> {
-  shifts = List.filled_by(
-    link_count + 1,
-    joint => proposed.joints[joint].position - rig.joints[joint].position,
-  )
-  var total = vec(0.0, 0.0)
-  for shift in shifts { total += shift }
-  [
-    Snags { shift: total / F64(shifts.size), follows_tugs: true },
-    Snags { shift: shifts[0] },
-    Snags { shift: shifts[link_count] },
-    Snags { shift: vec(0.0, 0.0) },
-  ]
-}
+// How often a tick is tried before it's refused, and how much heavier each try makes a pinched
+// duck.
+const tries = 8
+const pinch_weight = 30.0
 
 // `wishes` has the motion that each duck would have if there were no boom.
 pub fn settle(rig: Rig, water: Tide, ducks: [Duck], wishes: [Motion]) -> Outcome {
   require wishes.size == ducks.size
   claim identical(result.sweep, Sweep.between(rig, result.rig, water))
   claim obeys(result.sweep, ducks, result.motions)
-  claim has_same_orders(result.rig, rig)  // even if the boom snags, or the tick is refused
+  claim has_same_orders(result.rig, rig)  // even if the tick is refused
   claim never_whips(rig, result.rig, result.sweep)
 
-  proposed = rig.advanced(water)
-  for snags in snag_choices(rig, proposed) {
-    if untangle(rig, proposed, water, ducks, wishes, snags) is some(outcome) { return outcome }
+  // A duck in a narrow crack of the boom can be too light to hold it open, and have nowhere to go.
+  var masses = List.filled(ducks.size, duck_mass)
+  for _ in 0..tries {
+    return try_tick(rig, water, ducks, wishes, masses) catch Pinched { duck } {
+      masses[duck] *= pinch_weight
+      continue
+    }
   }
 
   // If that isn't enough, everything waits for a tick.
@@ -69,40 +54,34 @@ pub fn settle(rig: Rig, water: Tide, ducks: [Duck], wishes: [Motion]) -> Outcome
   Outcome { rig: halted, sweep, motions }
 }
 
-// A fold of the boom can close on a duck and leave it nowhere to go. The fold then snags on the
-// duck, until it opens or the tugs snatch it away at more than the limit.
-fn untangle(
-  rig: Rig,
-  proposed: Rig,
-  water: Tide,
-  ducks: [Duck],
-  wishes: [Motion],
-  snags: Snags,
-) -> Outcome? {
+// How fast the boom goes depends on which ducks it holds. So it first holds them all, and lets some
+// go only if it's over the limit even then.
+fn try_tick(rig: Rig, water: Tide, ducks: [Duck], wishes: [Motion], masses: [F64]) -> Outcome {
   require wishes.size == ducks.size
-  claim if result is some(outcome) {
-    identical(outcome.sweep, Sweep.between(rig, outcome.rig, water))
-      and obeys(outcome.sweep, ducks, outcome.motions)
-      and has_same_orders(outcome.rig, proposed)
+  claim if succeeds {
+    identical(result.sweep, Sweep.between(rig, result.rig, water))
+      and obeys(result.sweep, ducks, result.motions)
+      and has_same_orders(result.rig, rig)
   }
 
-  var next = proposed
-  for _ in 0..link_count {
+  var load = Raft(rig.joints, ducks, wishes, masses, (_, _) => true)
+  var next = rig.advanced(water, edit load)
+  var sweep = Sweep.between(rig, next, water)
+  if sweep.top_speed() > speed_limit {
+    load = Raft(rig.joints, ducks, wishes, masses, (link, duck) => {
+      was_pinched = masses[duck] > duck_mass  // perhaps by a link that slowed when it let go
+      was_pinched or sweep.speeds[link] <= holding_speed(duck)
+    })
+
+    next = rig.advanced(water, edit load)
     sweep = Sweep.between(rig, next, water)
-    motions = place_all(sweep, ducks, wishes, snags) catch Pinched { position } {
-      shift = snag_shift(sweep, position, snags)
-      for link in 0..link_count {
-        if sweep.crosses(link, position, position + shift) { next.hold_link(link, rig, shift) }
-      }
-
-      continue
-    }
-
-    return Outcome { rig: next, sweep, motions }
   }
 
-  none
+  Outcome { rig: next, sweep, motions: place_all(sweep, ducks, load.amend(wishes)) }
 }
+
+// The fastest that a link can go and still hold this duck.
+fn holding_speed(duck: Int) -> Tenths { speed_limit + duck % buoyancies }
 
 // Whether the moves take no duck through a slow link, or onto the land.
 pub spec fn obeys(sweep: Sweep, ducks: [Duck], motions: [Motion]) -> Bool {
@@ -120,9 +99,9 @@ pub spec fn never_whips(before: Rig, after: Rig, sweep: Sweep) -> Bool {
   }
 }
 
-type Pinched { position: Vec }
+type Pinched { duck: Int }
 
-fn place_all(sweep: Sweep, ducks: [Duck], wishes: [Motion], snags: Snags) -> List<Motion> {
+fn place_all(sweep: Sweep, ducks: [Duck], wishes: [Motion]) -> List<Motion> {
   require wishes.size == ducks.size
   claim if succeeds { obeys(sweep, ducks, result) }
 
@@ -134,20 +113,20 @@ fn place_all(sweep: Sweep, ducks: [Duck], wishes: [Motion], snags: Snags) -> Lis
     }
 
     from = duck.motion.position
-    to = place(sweep, from, wishes[index].position, speed_limit + index % buoyancies, snags)
-      else fail Pinched { position: from }
+    to = place(sweep, from, wishes[index].position, holding_speed(index))
+      else fail Pinched { duck: index }
     motions[index] = Motion { position: to, velocity: (to - from) / tick_seconds }
   }
 
   motions
 }
 
-// Tries the duck's own way, then riding along with a nearby link, then any way out of a closing
-// fold, and then moving as a snag does.
-fn place(sweep: Sweep, from: Vec, wish: Vec, holding_speed: Int, snags: Snags) -> Vec? {
+// Tries the duck's own way, then riding along with a nearby link, and then any way out of a
+// closing fold.
+fn place(sweep: Sweep, from: Vec, wish: Vec, holds_up_to: Tenths) -> Vec? {
   claim if result is some(to) { sweep.allows(from, to) and bay.is_water(to) }
 
-  eased = drift.off_land(fended_off(sweep, from, wish, holding_speed))
+  eased = drift.off_land(fended_off(sweep, from, wish, holds_up_to))
   if may_move(sweep, from, eased) { return eased }
   for link in 0..link_count {
     (touched, moved) = nearest_spot(sweep, link, from)
@@ -160,29 +139,20 @@ fn place(sweep: Sweep, from: Vec, wish: Vec, holding_speed: Int, snags: Snags) -
     if may_move(sweep, from, squeezed) { return squeezed }
   }
 
-  snagged = drift.off_land(from + snag_shift(sweep, from, snags))
-  if may_move(sweep, from, snagged) { snagged } else { none }
+  none
 }
 
 fn may_move(sweep: Sweep, from: Vec, to: Vec) -> Bool {
   sweep.allows(from, to) and bay.is_water(to)
 }
 
-// How far a snag at this point moves in the tick.
-fn snag_shift(sweep: Sweep, point: Vec, snags: Snags) -> Vec {
-  (left, right) = (distance(point, sweep.before[0]), distance(point, sweep.before[link_count]))
-  if not snags.follows_tugs or min(left, right) >= reach { return snags.shift }
-  tug = if left < right { 0 } else { link_count }
-  sweep.after[tug] - sweep.before[tug]
-}
-
 // Keeps a duck clear of each link that's slow enough to hold it, on the side that it started.
-fn fended_off(sweep: Sweep, from: Vec, wish: Vec, holding_speed: Int) -> Vec {
+fn fended_off(sweep: Sweep, from: Vec, wish: Vec, holds_up_to: Tenths) -> Vec {
   var to = wish
   for link in 0..link_count {
     (touched, moved) = nearest_spot(sweep, link, from)
     gap = distance(from, touched)
-    if gap >= reach or sweep.speeds[link] > holding_speed { continue }
+    if gap >= reach or sweep.speeds[link] > holds_up_to { continue }
 
     // A duck that's too close is eased back out, since a jump would fling it.
     outward = (from - touched).normalize_or_zero()

@@ -5,7 +5,6 @@ import ./helm { Command }
 type Tow { rig: Rig, ducks: List<Duck>, rng: random.Rng }
 
 const high_water = Tide { strength: :mean, eddy_phase: 0.0, tick: 1100 }
-const unmoving = Snags { shift: vec(0.0, 0.0) }
 
 // Thirty ducks in the pocket, which opens to the east.
 fn loaded() -> Tow {
@@ -43,11 +42,16 @@ test "a load that's towed at full speed slips under" {
   expect tow.kept() <= 5
 }
 
-test "a load that's wrung out by crossing the tugs doesn't stop them" {
+test "crossed tugs are held back by their load, and can steer out again" {
   var tow = loaded()
   tow.run([:east], [:east, :east], 2)
   tow.run([:south], [:west, :north], 16)
-  expect tow.rig.mouth() > 20.0
+  expect tow.rig.mouth() < 15.0
+
+  before = tow.rig
+  tow.run([:stop, :north, :east], [:stop, :south, :west], 4)  // They have to pass each other.
+  expect tow.rig.tug(:left).position.y < before.tug(:left).position.y - 2.0
+  expect tow.rig.tug(:right).position.y > before.tug(:right).position.y + 2.0
 }
 
 // A straight boom that runs north and south, through open water.
@@ -68,7 +72,7 @@ fn slipped_at(tenths: Int) -> Int {
   stride = F64(tenths) / 10.0 * tide.knot * tick_seconds
   for _ in 0..40 {
     push = Sweep { before: line_at(x), after: line_at(x + stride), speeds: [tenths; link_count] }
-    motions = place_all(push, ducks, ducks.map(duck => duck.motion), unmoving)
+    motions = place_all(push, ducks, ducks.map(duck => duck.motion))
     for index, edit duck in ducks { duck.motion = motions[index] }
     x += stride
   }
@@ -105,7 +109,7 @@ test "a duck that's shoved into any corner of the coast stays on the water" {
     if not 0.0 < bay.clearance(from) < 0.6 { continue }
     for turn in 0..16 {
       wish = from + vec(F64(turn).cos(), F64(turn).sin()) * (0.1 * F64(turn + 1))
-      expect place(far_away, from, wish, 20, unmoving) is some(to) and bay.clearance(to) > 0.0
+      expect place(far_away, from, wish, 20) is some(to) and bay.clearance(to) > 0.0
       shoves += 1
     }
   }

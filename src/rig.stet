@@ -3,6 +3,7 @@ import math
 import ./bay
 import ./geometry { Vec, vec, distance }
 import ./helm { Command, Helm, has_obeyed }
+import ./raft { Raft }
 import ./tide { Tide, tick_seconds }
 
 pub const boom_length = 26.0
@@ -23,15 +24,11 @@ const tug_mass = 32.0  // in joints
 const tug_radius = 1.5
 const boom_radius = 0.8
 
-// A snagged link may be dragged closer to the land or the net than a free one floats. If it had to
-// keep the same distance, a crushed pocket couldn't give way, and would jam the tugs.
-const held_radius = 0.2
-
 pub type Hand = left | right
 
 pub data Joint { position: Vec, velocity: Vec = vec(0.0, 0.0) }
 
-type Chain = [Joint; link_count + 1]
+pub type Chain = [Joint; link_count + 1]
 
 pub type Rig { pub readonly joints: Chain, pub readonly left: Helm, pub readonly right: Helm }
   // The tugs are never farther apart than the boom is long.
@@ -101,11 +98,13 @@ pub fn Rig.steer(edit self, hand: Hand, command: Command) {
   }
 }
 
-// Returns where the rig will be in a tick.
-pub fn Rig.advanced(self, water: Tide) -> Rig {
+// Returns where the rig will be in a tick, and moves the raft on with it.
+pub fn Rig.advanced(self, water: Tide, edit raft: Raft) -> Rig {
   var joints = @joints
   currents = @joints.map(joint => water.current(joint.position))
-  for _ in 0..substeps { substep(edit joints, @left, @right, currents) }
+  for step in 1..=substeps {
+    substep(edit joints, edit raft, @left, @right, currents, F64(step) / F64(substeps))
+  }
 
   // The solver only approximates the boom's pull and the land's push, so this has the last word.
   (left, right) = (joints[0].position, joints[link_count].position)
@@ -123,21 +122,15 @@ pub fn Rig.halted(self) -> Rig {
   Rig { ..self, joints }
 }
 
-// Puts a link where it was earlier, plus a shift. A tug isn't held, even if the link ends at one.
-pub fn Rig.hold_link(edit self, link: Int, earlier: Rig, shift: Vec) {
-  require 0 <= link < link_count
-
-  for index in link..=link + 1 {
-    from = earlier.joints[index].position
-    position = keep_in_bounds(from + shift, held_radius)
-    if not is_tug(index) {
-      @joints[index] = Joint { position, velocity: (position - from) / tick_seconds }
-    }
-  }
-}
-
 // Moves each joint freely, corrects the positions, and takes the velocities from what's left.
-fn substep(edit joints: Chain, left: Helm, right: Helm, currents: [Vec]) {
+fn substep(
+  edit joints: Chain,
+  edit raft: Raft,
+  left: Helm,
+  right: Helm,
+  currents: [Vec],
+  progress: F64,
+) {
   before = joints
   for index, edit joint in joints {
     through_water = joint.velocity - currents[index]
@@ -155,6 +148,7 @@ fn substep(edit joints: Chain, left: Helm, right: Helm, currents: [Vec]) {
     joint.position += (joint.velocity + acceleration * substep_seconds) * substep_seconds
   }
 
+  raft.substep(edit joints, substep_seconds, progress)
   for link in 0..link_count { space(edit joints, link, link + 1, link_length, link_length) }
   for link in reverse 0..link_count { space(edit joints, link, link + 1, link_length, link_length) }
   space(edit joints, 0, link_count, tug_radius * 2.0, boom_length - 0.05)
@@ -180,12 +174,12 @@ fn space(edit joints: Chain, a: Int, b: Int, least: F64, most: F64) {
   offset = joints[b].position - joints[a].position
   gap = offset.length()
   if gap == 0.0 { return }
-  correction = offset * ((gap - gap.clamp(least, most)) / gap / (mass(a) + mass(b)))
-  joints[a].position += correction * mass(b)
-  joints[b].position -= correction * mass(a)
+  correction = offset * ((gap - gap.clamp(least, most)) / gap / (joint_mass(a) + joint_mass(b)))
+  joints[a].position += correction * joint_mass(b)
+  joints[b].position -= correction * joint_mass(a)
 }
 
-fn mass(index: Int) -> F64 {
+pub fn joint_mass(index: Int) -> F64 {
   if is_tug(index) { tug_mass } else { 1.0 }
 }
 

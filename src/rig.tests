@@ -2,12 +2,18 @@ const high_water = Tide { strength: :mean, eddy_phase: 0.0, tick: 1100 }
 
 type Ticks = Int where 0 <= it <= 60
 
+// Returns where the rig will be in a tick, if there are no ducks.
+pub fn unloaded(rig: Rig, water: Tide) -> Rig {
+  var empty = Raft(rig.joints, [], [], [], (_, _) => true)
+  rig.advanced(water, edit empty)
+}
+
 fn Rig.order(edit self, hand: Hand, command: Command, presses: Int) {
   for _ in 0..presses { @steer(hand, command) }
 }
 
 fn Rig.run(edit self, seconds: F64) {
-  for _ in 0..(seconds / tick_seconds).to_int_clamped() { self = @advanced(high_water) }
+  for _ in 0..(seconds / tick_seconds).to_int_clamped() { self = unloaded(self, high_water) }
 }
 
 // Opens or closes the mouth to about this width, and tows east at two notches.
@@ -56,7 +62,7 @@ test "whatever the orders, the rig stays afloat and in one piece" (
   for (hand, command, ticks) in orders {
     rig.order(hand, command, 3)
     for _ in 0..ticks {
-      rig = rig.advanced(high_water)
+      rig = unloaded(rig, high_water)
       expect 2.5 <= rig.mouth() <= 26.0
       expect rig.joints.all(
         joint => bay.clearance(joint.position) > 0.5 and 8.0 < joint.position.x < 80.0

@@ -7,7 +7,7 @@ import ./bay
 import ./game { Game }
 import ./geometry { Vec, distance, vec }
 import ./helm { Command }
-import ./rig { Hand, laid_out }
+import ./rig { Hand, laid_out, unloaded }
 import ./staging { measured, order_notches, with_load }
 import ./tide { Strength, Tide }
 
@@ -158,7 +158,7 @@ fn head_for(edit game: Game, hand: Hand, aim: Vec, notches: Int) {
 // rest by itself, and then it stays there even with no ducks, and with slack in the boom.
 fn is_jammed(before: Game, after: Game) -> Bool {
   after.rig.joints == before.rig.halted().joints
-    and (before.rig.mouth() > 25.0 or before.rig.advanced(after.tide).joints != after.rig.joints)
+    and (before.rig.mouth() > 25.0 or unloaded(before.rig, after.tide).joints != after.rig.joints)
 }
 
 // Tows 60 ducks at an obstacle for half a minute. Every five seconds each tug picks a new spot near

@@ -1,4 +1,4 @@
-// What happens when a fold of the boom closes on a duck, and snags.
+// What happens when a fold of the boom closes on a duck.
 import math { tau }
 import random
 import ./flock { Flock, Motion }
@@ -29,7 +29,7 @@ test "a tangle that drifts with a strong ebb keeps its duck" {
   expect_quiet_drift(pinching(ebb, vec(-1.0, 0.0), closing: 1.0, astern: 7.0))
 }
 
-test "a boom that only drifts stays within the limit, whatever it snags and at any tide" {
+test "a boom that only drifts stays within the limit, whatever it closes on and at any tide" {
   set_time_limit(120s)
   (strength, tick) = (each(Strength.all), each(0, 1100, 2400, 3200, 3550))
   for turn in 0..8 {
