@@ -20,6 +20,11 @@ const face_drag = 3.0
 const skin_drag = 0.4
 const stiffness = 30.0
 
+// It also resists bending, by the square of the speed. So it still bellies and folds freely, but a
+// kink that's pulled out doesn't flick. Much more than `most_flex_drag` would overshoot in a step.
+const flex_drag = 150.0       // in 1/m
+const most_flex_drag = 150.0  // in 1/s
+
 const tug_mass = 32.0  // in joints
 const tug_radius = 1.5
 const boom_radius = 0.8
@@ -137,12 +142,7 @@ fn substep(
     acceleration = match index {
       0 => left.acceleration(through_water)
       rig.link_count => right.acceleration(through_water)
-      else => boom_acceleration(
-        before[index - 1].position,
-        joint.position,
-        before[index + 1].position,
-        through_water,
-      )
+      else => boom_acceleration(before[index - 1], joint, before[index + 1], through_water)
     }
 
     joint.position += (joint.velocity + acceleration * substep_seconds) * substep_seconds
@@ -162,11 +162,13 @@ fn substep(
 
 fn is_tug(index: Int) -> Bool { index == 0 or index == link_count }
 
-fn boom_acceleration(previous: Vec, position: Vec, next: Vec, through_water: Vec) -> Vec {
-  tangent = (next - previous).normalize_or_zero()
+fn boom_acceleration(previous: Joint, joint: Joint, next: Joint, through_water: Vec) -> Vec {
+  tangent = (next.position - previous.position).normalize_or_zero()
   along = tangent * through_water.dot(tangent)
-  straightening = previous.mix(next, 0.5) - position
-  straightening * stiffness - along * skin_drag - (through_water - along) * face_drag
+  straightening = previous.position.mix(next.position, 0.5) - joint.position
+  flexing = joint.velocity - previous.velocity.mix(next.velocity, 0.5)
+  damping = flexing * min(flexing.length() * flex_drag, most_flex_drag)
+  straightening * stiffness - damping - along * skin_drag - (through_water - along) * face_drag
 }
 
 // Moves two joints until the gap between them is in range. The lighter one moves more.
