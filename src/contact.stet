@@ -19,6 +19,8 @@ const nudges = List.filled_by(64, index => {
   vec(angle.cos(), angle.sin()) * (0.01 * F64(index + 1))
 })
 
+const whip_speed: Tenths = 100
+
 pub data Outcome { rig: Rig, sweep: Sweep, motions: List<Motion> }
 
 // How often a tick is tried before it's refused, and how much heavier each try makes a pinched
@@ -27,7 +29,7 @@ const tries = 8
 const pinch_weight = 30.0
 
 // `wishes` has the motion that each duck would have if there were no boom.
-pub fn settle(rig: Rig, water: Tide, ducks: [Duck], wishes: [Motion]) -> Outcome {
+pub fn settle(rig: Rig, water: Tide, ducks: [Duck], wishes: [Motion], duck_width: F64) -> Outcome {
   require wishes.size == ducks.size
   claim identical(result.sweep, Sweep.between(rig, result.rig, water))
   claim obeys(result.sweep, ducks, result.motions)
@@ -37,13 +39,16 @@ pub fn settle(rig: Rig, water: Tide, ducks: [Duck], wishes: [Motion]) -> Outcome
   // A duck in a narrow crack of the boom can be too light to hold it open, and have nowhere to go.
   var masses = List.filled(ducks.size, duck_mass)
   for _ in 0..tries {
-    return try_tick(rig, water, ducks, wishes, masses) catch Pinched { duck } {
+    outcome = try_tick(rig, water, ducks, wishes, masses, duck_width) catch Pinched { duck } {
       masses[duck] *= pinch_weight
       continue
     }
+
+    if is_whipping(rig, outcome.sweep) { break }
+    return outcome
   }
 
-  // If that isn't enough, everything waits for a tick.
+  // Otherwise everything waits for a tick.
   halted = rig.halted()
   sweep = Sweep.between(rig, halted, water)
   motions = ducks.map(duck => duck.motion)
@@ -56,7 +61,14 @@ pub fn settle(rig: Rig, water: Tide, ducks: [Duck], wishes: [Motion]) -> Outcome
 
 // How fast the boom goes depends on which ducks it holds. So it first holds them all, and lets some
 // go only if it's over the limit even then.
-fn try_tick(rig: Rig, water: Tide, ducks: [Duck], wishes: [Motion], masses: [F64]) -> Outcome {
+fn try_tick(
+  rig: Rig,
+  water: Tide,
+  ducks: [Duck],
+  wishes: [Motion],
+  masses: [F64],
+  duck_width: F64,
+) -> Outcome {
   require wishes.size == ducks.size
   claim if succeeds {
     identical(result.sweep, Sweep.between(rig, result.rig, water))
@@ -64,11 +76,11 @@ fn try_tick(rig: Rig, water: Tide, ducks: [Duck], wishes: [Motion], masses: [F64
       and has_same_orders(result.rig, rig)
   }
 
-  var load = Raft(rig.joints, ducks, wishes, masses, (_, _) => true)
+  var load = Raft(rig.joints, ducks, wishes, masses, duck_width, (_, _) => true)
   var next = rig.advanced(water, edit load)
   var sweep = Sweep.between(rig, next, water)
   if sweep.top_speed() > speed_limit {
-    load = Raft(rig.joints, ducks, wishes, masses, (link, duck) => {
+    load = Raft(rig.joints, ducks, wishes, masses, duck_width, (link, duck) => {
       was_pinched = masses[duck] > duck_mass  // perhaps by a link that slowed when it let go
       was_pinched or sweep.speeds[link] <= holding_speed(duck)
     })
@@ -78,6 +90,11 @@ fn try_tick(rig: Rig, water: Tide, ducks: [Duck], wishes: [Motion], masses: [F64
   }
 
   Outcome { rig: next, sweep, motions: place_all(sweep, ducks, load.amend(wishes)) }
+}
+
+// The boom's damping keeps it well short of this, but doesn't guarantee to.
+fn is_whipping(rig: Rig, sweep: Sweep) -> Bool {
+  max(rig.left.notches(), rig.right.notches()) <= 2 and sweep.top_speed() > whip_speed
 }
 
 // The fastest that a link can go and still hold this duck.

@@ -2,7 +2,7 @@ import random
 import ./bay
 import ./helm { Command }
 
-type Tow { rig: Rig, ducks: List<Duck>, rng: random.Rng }
+type Tow { rig: Rig, ducks: List<Duck>, rng: random.Rng, width: F64 = raft.squeezed_width }
 
 const high_water = Tide { strength: :mean, eddy_phase: 0.0, tick: 1100 }
 
@@ -20,7 +20,8 @@ fn Tow.run(edit self, left: [Command], right: [Command], seconds: Int) {
   for command in left { @rig.steer(:left, command) }
   for command in right { @rig.steer(:right, command) }
   for _ in 0..seconds * tide.ticks_per_second {
-    outcome = settle(@rig, high_water, @ducks, drift.drifted(@ducks, high_water, edit @rng))
+    @width = raft.width_after(@width, @rig.joints)
+    outcome = settle(@rig, high_water, @ducks, drift.drifted(@ducks, high_water, edit @rng), @width)
     @rig = outcome.rig
     for index, edit duck in @ducks { duck.motion = outcome.motions[index] }
   }

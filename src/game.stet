@@ -7,6 +7,7 @@ import ./drift
 import ./flock { Flock, Motion }
 import ./geometry { Vec }
 import ./helm { Command }
+import ./raft
 import ./rig { Hand, Rig, has_same_orders, link_count, only_one_obeyed }
 import ./sweep { Sweep }
 import ./tide { Strength, Tide }
@@ -22,6 +23,7 @@ pub type Game {
   pub readonly flock: Flock,
   pub readonly sweep: Sweep,  // how the boom moved in the last tick
   pub readonly splashes: List<Splash> = [],
+  duck_width: F64 = raft.squeezed_width,
   rng: random.Rng,
 }
 
@@ -89,7 +91,9 @@ pub fn Game.step(edit self) {
   }
 
   @tide.tick += 1
-  outcome = contact.settle(@rig, @tide, @flock.ducks, drift.drifted(@flock.ducks, @tide, edit @rng))
+  @duck_width = raft.width_after(@duck_width, @rig.joints)
+  wishes = drift.drifted(@flock.ducks, @tide, edit @rng)
+  outcome = contact.settle(@rig, @tide, @flock.ducks, wishes, @duck_width)
   (@rig, @sweep) = (outcome.rig, outcome.sweep)
   @splashes.retain(splash => @tide.tick - splash.tick < splash_ticks)
   for position in slips(@sweep, @flock, outcome.motions) {

@@ -18,9 +18,22 @@ pub fn nearest_on_segment(point: Vec, from: Vec, to: Vec) -> Vec {
   from.mix(to, nearest_fraction(point, from, to))
 }
 
+// Whether the segment from `a` to `b` crosses the one from `c` to `d`.
+pub fn segments_cross(a: Vec, b: Vec, c: Vec, d: Vec) -> Bool {
+  ((b - a).cross(c - a) > 0.0) != ((b - a).cross(d - a) > 0.0)
+    and ((d - c).cross(a - c) > 0.0) != ((d - c).cross(b - c) > 0.0)
+}
+
 test "the nearest point of a segment is beside the point, or at an end" {
   (from, to) = (vec(0.0, 0.0), vec(4.0, 0.0))
   expect nearest_on_segment(vec(1.0, 3.0), from, to) == vec(1.0, 0.0)
   expect nearest_on_segment(vec(9.0, 3.0), from, to) == to
   expect nearest_on_segment(vec(9.0, 3.0), from, from) == from
+}
+
+test "segments cross only if each reaches the other" {
+  (from, to) = (vec(0.0, 0.0), vec(4.0, 0.0))
+  expect segments_cross(from, to, vec(1.0, -1.0), vec(2.0, 1.0))
+  expect not segments_cross(from, to, vec(1.0, 0.5), vec(2.0, 1.0))
+  expect not segments_cross(from, to, vec(5.0, -1.0), vec(5.0, 1.0))
 }

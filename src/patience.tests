@@ -1,11 +1,11 @@
-// A player who never hurries isn't punished, however the boom gets tangled. These tests draw the
-// orders at random.
+// A player who never hurries isn't punished, however the boom gets tangled. Most of these tests
+// draw the orders at random.
 import math { tau }
 import random
 import ./game { Game }
 import ./geometry { vec }
 import ./rig { Hand, laid_out }
-import ./staging { is_in_open_water, measured, order_notches, slips, with_load }
+import ./staging { cells_of, encloses, is_in_open_water, measured, order_notches, slips, with_load }
 import ./tide { Strength, Tide }
 
 fn change_course(edit game: Game, notches: Int, edit rng: random.Rng) {
@@ -45,6 +45,25 @@ test "in open water, one notch never puts the boom over the limit, or a duck und
   }
 
   expect ticks > 4000  // Otherwise the open water ran out too soon to try the rule.
+}
+
+test "a loop that's pulled tight keeps its whole load, and it's still a raft" {
+  set_time_limit(120s)
+  (load, mouth) = (each(1, 3, 10, 20, 30), each(8.0, 14.0))
+  for seed in 0..4 {
+    water = Tide { strength: :neap, eddy_phase: F64(seed) * 1.5, tick: 900 }
+    var game = with_load(water, laid_out(vec(42.0, 23.0), vec(1.0, 0.0), mouth, water), load)
+    for hand in Hand.all { game.steer(hand, :east) }
+    for _ in 0..160 { game.step() }
+    game.steer(:left, :south)
+    game.steer(:right, :north)
+    for _ in 0..400 { game.step() }
+
+    positions = game.flock.ducks[..load].map(duck => duck.motion.position)
+    expect game.rig.tug(:left).position.y > game.rig.tug(:right).position.y  // They did cross.
+    expect positions.all(position => encloses(game.rig, position))
+    expect cells_of(positions).size * 3 >= load
+  }
 }
 
 // Runs out to the first rafts, and changes course four times in about a minute.

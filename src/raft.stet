@@ -3,14 +3,17 @@
 import ./bay
 import ./drift
 import ./flock { Duck, Motion }
-import ./geometry { Vec, distance, nearest_fraction }
+import ./geometry { Vec, distance, nearest_fraction, segments_cross }
 import ./rig { Chain, joint_mass, link_count }
 import ./tide { tick_seconds }
 
 pub const standoff = 0.65  // A duck rests this far from the middle of the boom.
 pub const reach = 2.0      // A link that's farther than this from a duck doesn't push it.
 
-const duck_width = 0.9  // how close together ducks can be pressed
+// How close together ducks can be pressed, in an open pocket and in a loop.
+pub const squeezed_width = 0.5
+const full_width = 1.1
+
 const duck_reach = 1.5  // Two that are farther apart than this don't push each other.
 
 // In joints. It's so little that a load hardly slows a tow.
@@ -18,6 +21,30 @@ pub const duck_mass = 0.02
 
 // Each pass carries a push a little farther through the raft, which makes it firmer.
 const passes = 3
+
+// Returns how wide the ducks are a tick later. They give until the boom has crossed itself, since a
+// firm raft would push it away from a tug that's about to cross it, and dribble out through the
+// gap. Then they swell, slowly enough not to throw it over the limit.
+pub fn width_after(width: F64, joints: Chain) -> F64 {
+  if is_looped(joints) { min(width + 0.004, full_width) } else { max(width - 0.01, squeezed_width) }
+}
+
+fn is_looped(joints: Chain) -> Bool {
+  for a in 0..link_count {
+    for b in a + 2..link_count {
+      if segments_cross(
+        joints[a].position,
+        joints[a + 1].position,
+        joints[b].position,
+        joints[b + 1].position,
+      ) {
+        return true
+      }
+    }
+  }
+
+  false
+}
 
 // The least room between two things at the start and the end of a tick, measured along `outward`.
 data Gap { outward: Vec, start: F64, end: F64 }
@@ -42,7 +69,12 @@ data Body { duck: Int, mass: F64, position: Vec, velocity: Vec, is_inshore: Bool
 data Touch { body: Int, link: Int, fraction: F64, gap: Gap }
 data Pair { a: Int, b: Int, gap: Gap }
 
-pub type Raft { bodies: List<Body> = [], touches: List<Touch> = [], pairs: List<Pair> = [] }
+pub type Raft {
+  duck_width: F64,
+  bodies: List<Body> = [],
+  touches: List<Touch> = [],
+  pairs: List<Pair> = [],
+}
 
 // Gathers the ducks that the boom could press on in this tick. `wishes` has the motion that each
 // would have if there were no boom, and `holds` says whether a link holds a duck or lets it under.
@@ -51,6 +83,7 @@ pub fn Raft.new(
   ducks: [Duck],
   wishes: [Motion],
   masses: [F64],
+  duck_width: F64,
   holds: fn(Int, Int) -> Bool,
 ) -> Raft {
   var low = joints[0].position, high = joints[0].position
@@ -58,7 +91,7 @@ pub fn Raft.new(
     (low, high) = (low.min(joint.position), high.max(joint.position))
   }
 
-  var raft = Raft {}
+  var raft = Raft { duck_width }
   for index, duck in ducks {
     position = duck.motion.position
     if duck.fate is :afloat and distance(position, position.max(low).min(high)) < reach {
@@ -90,7 +123,7 @@ fn Raft.add(edit self, body: Body, joints: Chain, is_held_by: fn(Int) -> Bool) {
   for index, other in @bodies {
     offset = body.position - other.position
     if offset.length_squared() < duck_reach * duck_reach {
-      @pairs.push(Pair { a: @bodies.size, b: index, gap: Gap(offset, duck_width) })
+      @pairs.push(Pair { a: @bodies.size, b: index, gap: Gap(offset, @duck_width) })
     }
   }
 

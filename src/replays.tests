@@ -1,8 +1,8 @@
 // Rounds on the neap tide that a player can repeat, key for key, with `--seed`.
 import ./app { App }
 import ./game { Game }
-import ./staging { encloses, measured, slips }
-import ./view { screen_of, type_keys }
+import ./staging { cells_of, encloses, measured, slips }
+import ./view { duck_cells, type_keys }
 
 data Replay { game: Game, slips: Int, top_speed: Int, longest_boom: F64 }
 
@@ -41,13 +41,11 @@ test "one tug can circle a raft at one notch, and it still shows as a raft" {
   Replay { game, slips: slipped, .. } = replay(4, one_tug_circles, until: "2:25")
   expect slipped == 0
 
-  // A cell is a meter wide and two high. One that's under the boom or a hull doesn't show a duck.
   load = game.flock.ducks.map(duck => duck.motion.position).filter(at => encloses(game.rig, at))
-  cells =
-    Set.of(load.map(at => (at.x.floor().to_int_clamped(), (at.y / 2.0).floor().to_int_clamped())))
-  screen = screen_of(game)
-  expect load.size >= 15 and cells.size >= 7
-  expect cells.any(((column, row)) => screen[row + 2].char_list()[column] == '2')
+  expect load.size >= 15 and cells_of(load).size >= 7
+
+  // The tug's hull hides some of them.
+  expect cells_of(load).intersection(duck_cells(game)).size >= 5
 }
 
 test "closing the mouth and turning for home at one notch loses no duck" {

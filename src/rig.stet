@@ -8,6 +8,7 @@ import ./tide { Tide, tick_seconds }
 
 pub const boom_length = 26.0
 pub const link_count = 20
+const longest_boom = 28.0  // Its links give a little under a strain.
 const link_length = boom_length / F64(link_count)
 
 // Many short steps keep the chain from stretching.
@@ -113,9 +114,8 @@ pub fn Rig.advanced(self, water: Tide, edit raft: Raft) -> Rig {
 
   // The solver only approximates the boom's pull and the land's push, so this has the last word.
   (left, right) = (joints[0].position, joints[link_count].position)
-  if not (distance(left, right) <= boom_length and bay.is_water(left) and bay.is_water(right)) {
-    return @halted()
-  }
+  is_in_one_piece = distance(left, right) <= boom_length and length_of(joints) <= longest_boom
+  if not (is_in_one_piece and bay.is_water(left) and bay.is_water(right)) { return @halted() }
 
   Rig { ..self, joints }
 }

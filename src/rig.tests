@@ -4,7 +4,7 @@ type Ticks = Int where 0 <= it <= 60
 
 // Returns where the rig will be in a tick, if there are no ducks.
 pub fn unloaded(rig: Rig, water: Tide) -> Rig {
-  var empty = Raft(rig.joints, [], [], [], (_, _) => true)
+  var empty = Raft(rig.joints, [], [], [], 0.0, (_, _) => true)
   rig.advanced(water, edit empty)
 }
 

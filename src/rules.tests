@@ -96,8 +96,8 @@ fn check_tick(before: Game, after: Game, edit record: Record) {
   }
 }
 
-// Every second or so, one tug gets a new order. Half of those head for a duck, to keep the boom
-// busy.
+// Every second or so, one tug gets a new order. Half of those head for a duck, by a notch or two,
+// to keep the boom busy.
 fn play_wildly(strength: Strength, seed: Int) -> Record {
   var game = Game.new(strength, seed), rng = random.new(seed), record = Record {}, stall = 0
   while not game.is_over() {
@@ -105,8 +105,10 @@ fn play_wildly(strength: Strength, seed: Int) -> Record {
       hand = Hand.all[rng.below(2)]
       if rng.chance(0.5) and rng.choice(game.flock.ducks) is some(duck) {
         toward = duck.motion.position - game.rig.tug(hand).position
-        game.steer(hand, if toward.x < 0.0 { :west } else { :east })
-        game.steer(hand, if toward.y < 0.0 { :north } else { :south })
+        for _ in 0..=rng.below(2) {
+          game.steer(hand, if toward.x < 0.0 { :west } else { :east })
+          game.steer(hand, if toward.y < 0.0 { :north } else { :south })
+        }
       } else {
         game.steer(hand, Command.all[rng.below(5)])
       }

@@ -61,6 +61,11 @@ pub fn encloses(rig: Rig, point: Vec) -> Bool {
   angle.abs() > pi
 }
 
+// The cells of an 80 by 24 screen that these points are in, counted from the bay's corner.
+pub fn cells_of(points: [Vec]) -> Set<(Int, Int)> {
+  Set.of(points.map(at => (at.x.floor().to_int_clamped(), (at.y / 2.0).floor().to_int_clamped())))
+}
+
 // Returns a flock with these ducks in the pen, out at sea and in the middle of the bay.
 pub fn settled(penned: Size, at_sea: Size, afloat: Size) -> Flock {
   xs = List.filled(penned, 4.0) + List.filled(at_sea, 81.0) + List.filled(afloat, 50.0)

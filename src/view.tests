@@ -116,10 +116,29 @@ test "the limit is shown, and the gauge and the boom both warn when it's passed"
   expect eager.contains("Boom  {(F64(speed) / 10.0).to_fixed(1)} kn")
 }
 
-pub fn screen_of(game: Game, size: (Int, Int) = (80, 24)) -> List<Text> {
+fn frame_of(game: Game, size: (Int, Int)) -> Frame {
   var session = ui.Session.new(size)
-  frame = session.render((edit provider) => with ui.View = edit provider { show_round(game) })
-  frame.text().lines().map(line => Text(line))
+  session.render((edit provider) => with ui.View = edit provider { show_round(game) })
+}
+
+fn screen_of(game: Game, size: (Int, Int) = (80, 24)) -> List<Text> {
+  frame_of(game, size).text().lines().map(line => Text(line))
+}
+
+// The cells that show a duck or a heap of them, counted from the bay's corner.
+pub fn duck_cells(game: Game) -> Set<(Int, Int)> {
+  var cells = Set<(Int, Int)>()
+  for row, runs in frame_of(game, (80, 24)).runs()[2..23] {
+    var column = 0
+    for run in runs {
+      for glyph in run.text.chars {
+        if glyph == '2' or run.style.background == sprites.duck_color { cells.add((column, row)) }
+        column += 1
+      }
+    }
+  }
+
+  cells
 }
 
 test "each fate has its own count, and each tug its own orders" {
