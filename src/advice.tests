@@ -2,8 +2,8 @@
 // with the boom trailing behind. These tests hold them to it, for a boom that starts untangled.
 import math { pi }
 import ./game { Game }
-import ./geometry { vec }
-import ./rig { Hand, laid_out }
+import ./geometry { Vec, vec }
+import ./rig { Hand, folded, laid_out }
 import ./staging { encloses, is_in_open_water, order_notches, with_load }
 import ./tide { Tide }
 
@@ -18,22 +18,29 @@ const flood = Tide { strength: :neap, eddy_phase: 0.0, tick: 0 }
 const slack = Tide { strength: :mean, eddy_phase: 2.0, tick: 1100 }
 const ebb = Tide { strength: :spring, eddy_phase: 4.0, tick: 2400 }
 
-// Tows a load until the open water runs out, and checks the gauge on every tick. The pocket starts
-// `skew` radians off from dead astern.
-fn tow_safely(orders: (Int, Int), mouth: F64, skew: F64, water: Tide, load: Int) -> Game {
-  heading = vec(F64(orders.0), F64(orders.1)).normalize_or_zero()
-  middle = vec(51.0 - heading.x * 12.0, 23.0 - heading.y)
-  facing = heading.rotate(vec(skew.cos(), skew.sin()))
-  var game = with_load(water, laid_out(middle, facing, mouth, water), load), top = 0
+fn heading_of(orders: (Int, Int)) -> Vec { vec(F64(orders.0), F64(orders.1)).normalize_or_zero() }
+
+// Tows until the open water or the round runs out, and checks the gauge on every tick.
+fn tow_from(take game: Game, orders: (Int, Int)) -> Game {
+  start = game.tide.tick
+  var top = 0
   for hand in Hand.all { order_notches(edit game, hand, orders.0, orders.1) }
-  while is_in_open_water(game) and game.tide.tick < water.tick + 300 {
+  while is_in_open_water(game) and not game.is_over() and game.tide.tick < start + 300 {
     game.step()
     top = max(top, game.sweep.top_speed())
   }
 
   expect top <= 20
-  expect top >= 13 and game.tide.tick >= water.tick + 30  // Otherwise it never got under way.
+  expect top >= 13 and game.tide.tick >= start + 30  // Otherwise it never got under way.
   game
+}
+
+// The pocket starts `skew` radians off from dead astern.
+fn tow_safely(orders: (Int, Int), mouth: F64, skew: F64, water: Tide, load: Int) -> Game {
+  heading = heading_of(orders)
+  middle = vec(51.0 - heading.x * 12.0, 23.0 - heading.y)
+  facing = heading.rotate(vec(skew.cos(), skew.sin()))
+  tow_from(with_load(water, laid_out(middle, facing, mouth, water), load), orders)
 }
 
 test "two notches stays within the limit on every heading, with any mouth and at any tide" {
@@ -49,4 +56,10 @@ test "a load that's towed at two notches is all kept, on every heading" {
   set_time_limit(120s)
   game = tow_safely(each(two_notches), each(6.0, 16.0), 0.0, slack, load: 25)
   expect game.flock.ducks[..25].all(duck => encloses(game.rig, duck.motion.position))
+}
+
+test "a closed pocket stays within the limit at the end of a spring ebb" {
+  water = Tide { strength: :spring, eddy_phase: 4.71, tick: 3400 }
+  closed = folded(vec(53.27, 23.44), heading_of((-2, 2)), 0.0, water)
+  _ = tow_from(with_load(water, closed, 0), (-2, 2))
 }
