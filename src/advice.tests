@@ -1,6 +1,6 @@
 // The briefing and README.md say that two notches is usually safe for a straight tow in open water,
 // with the boom trailing behind. These tests hold them to it, for a boom that starts untangled.
-import math { pi }
+import math { pi, tau }
 import ./game { Game }
 import ./geometry { Vec, vec }
 import ./rig { Hand, folded, laid_out }
@@ -21,7 +21,7 @@ const ebb = Tide { strength: :spring, eddy_phase: 4.0, tick: 2400 }
 fn heading_of(orders: (Int, Int)) -> Vec { vec(F64(orders.0), F64(orders.1)).normalize_or_zero() }
 
 // Tows until the open water or the round runs out, and checks the gauge on every tick.
-fn tow_from(take game: Game, orders: (Int, Int)) -> Game {
+fn tow_from(take game: Game, orders: (Int, Int), under_way: Int = 13) -> Game {
   start = game.tide.tick
   var top = 0
   for hand in Hand.all { order_notches(edit game, hand, orders.0, orders.1) }
@@ -31,7 +31,7 @@ fn tow_from(take game: Game, orders: (Int, Int)) -> Game {
   }
 
   expect top <= 20
-  expect top >= 13 and game.tide.tick >= start + 30  // Otherwise it never got under way.
+  expect top >= under_way and game.tide.tick >= start + 30  // Otherwise it never got under way.
   game
 }
 
@@ -49,6 +49,24 @@ test "two notches stays within the limit on every heading, with any mouth and at
   for mouth in [3.0, 8.0, 16.0, 22.0] {
     for water in [flood, slack, ebb] { _ = tow_safely(orders, mouth, 0.0, water, load: 0) }
     for skew in [-pi / 4.0, pi / 4.0] { _ = tow_safely(orders, mouth, skew, slack, load: 0) }
+  }
+}
+
+test "two notches stays within the limit to the end of a spring ebb, whatever the eddies" {
+  set_time_limit(120s)
+  (orders, seconds_left) = (each(two_notches), each(40, 25, 10))
+  heading = heading_of(orders)
+
+  // The ebb carries every tow east, so none starts as far east as at slack water.
+  middle = vec(48.0 - heading.x * 7.5, 22.0 + heading.y * 2.0)
+  for eddies in 0..16 {
+    eddy_phase = F64(eddies) / 16.0 * tau
+    water = Tide { strength: :spring, eddy_phase, tick: Size((180 - seconds_left) * 20) }
+    pockets = [3.0, 8.0, 16.0, 22.0].map(mouth => laid_out(middle, heading, mouth, water))
+    for rig in pockets + [folded(middle, heading, 0.0, water)] {
+      // The widest mouth drags the tugs down to little more than a knot.
+      _ = tow_from(with_load(water, rig, 0), orders, under_way: 10)
+    }
   }
 }
 
