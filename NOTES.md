@@ -2,7 +2,6 @@
 
 ## Open questions
 - SPEC.md counts every duck as afloat, penned or gone to sea, and doesn't mention those still in the container. Here a duck is counted from the moment that it spills.
-- How safe should two notches be? Here it's 1.65 knots, and usually safe in open water with the boom trailing. Late in a spring ebb, a narrow pocket can still reach 2.1 knots, or 2.3 after a turn. A slower notch would make that rarer, and every tow longer. No fixed speed is safe at the harbor's mouth in a strong ebb, where the tugs are sheltered and the boom isn't.
 - Should a tangle cost the load? Ducks don't hold the boom open, so a twist can squeeze a whole load into one fold, and lose it when the tugs snatch that fold away, even at one notch. The alternative is for ducks to push back on the boom.
 
 ## Rules that must always hold
@@ -13,7 +12,7 @@
 5. Each hand's keys steer only that hand's tug.
 6. Tugs and ducks stay off the land.
 7. Every round ends, and careful towing pens more ducks than racing or doing nothing.
-8. Two notches keeps an untangled boom within the limit on a straight tow in open water, on any heading, while it trails behind. The exception, in a strong ebb, is an open question above.
+8. Two notches keeps the boom within the limit on a straight tow in open water, on any heading and at any moment of any tide, while it trails behind.
 
 ## Other rules
 - The speed of each of the boom's 20 links is that of its slowest spot, to the nearest tenth of a knot. So a link that swings about one end holds its ducks. The gauge shows the fastest link. Exactly 2.0 holds every duck.

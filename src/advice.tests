@@ -1,5 +1,5 @@
-// The briefing and README.md say that two notches is usually safe for a straight tow in open water,
-// with the boom trailing behind. These tests hold them to it, for a boom that starts untangled.
+// The briefing and README.md say that two notches is safe for a straight tow in open water, with
+// the boom trailing behind. These tests hold them to it.
 import math { pi, tau }
 import ./game { Game }
 import ./geometry { Vec, vec }

@@ -46,7 +46,7 @@ fn controls() {
       plain(" or arrows   u stops it"),
     ])
     ui.text(
-      "Tap, don't hold. Each tap adds a notch of speed that way, and the tug keeps going. Two is usually safe for a straight tow in open water, with the boom trailing behind."
+      "Tap, don't hold. Each tap adds a notch of speed that way, and the tug keeps going. Two is safe for a straight tow in open water, with the boom trailing behind. Ease off to turn, by the land and at the harbor's mouth."
     )
   })
 }

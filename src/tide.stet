@@ -14,7 +14,7 @@ pub const low_water = 180 * ticks_per_second
 pub const knot = 2.0
 const flood_speed = 0.5
 const gyre_speed = 0.5
-const eddy_speed = 0.25
+const eddy_speed = 0.18  // Much more would put a straight tow at two notches over the limit.
 const sluice_speed = 2.4
 
 pub table Strength | title: Str    | top_ebb_speed: F64 {

@@ -253,6 +253,7 @@ test "the briefing explains the keys, and the round waits for Enter" {
     words => screen.contains(words)
   )
   expect screen.contains("open water, with the boom trailing behind.")
+  expect screen.contains("Two is safe") and screen.contains("Ease off to turn")
   expect not player.press("\r1").contains("cast off")
   expect is_same(player.app.game, Game.new(:spring, 1))
 }
