@@ -125,3 +125,10 @@ test "careful towing pens many ducks, and beats both racing and dawdling" {
   expect penned_by_towing(strength, 1, tow_notches: 1) < careful
   expect penned_by_towing(strength, 1, tow_notches: 3) < careful / 4
 }
+
+test "the skipper averages about 144, 140 and 90 ducks on the three tides" {
+  set_time_limit(120s)
+  (strength, usual) = each((Strength.neap, 144), (Strength.mean, 140), (Strength.spring, 90))
+  total = List.filled_by(8, seed => penned_by_towing(strength, seed + 1, tow_notches: 2)).sum()
+  expect (total - usual * 8).abs() <= 10 * 8
+}

@@ -221,6 +221,24 @@ test "a load that's crushed against the net doesn't jam the tugs" {
   expect ram(obstacle, seed).0.longest_stall <= 2
 }
 
+test "the rules hold when the tugs cross with all 200 ducks in the pocket" {
+  set_time_limit(120s)
+  water = Tide { strength: :neap, eddy_phase: 0.0, tick: 1100 }
+  var game = with_load(water, laid_out(vec(50.0, 22.0), vec(1.0, 0.0), 8.0, water), 200)
+  var record = Record {}
+  notches = each(1..=3)
+  order_notches(edit game, :left, 1, notches)
+  order_notches(edit game, :right, 0, -notches)
+  for _ in 0..200 {
+    before = game
+    game.step()
+    check_tick(before, game, edit record)
+    expect not is_jammed(before, game)
+  }
+
+  if notches == 1 { expect record.slips == 0 }
+}
+
 test "the net stops the tugs at any speed, and lets their load through" {
   water = Tide { strength: :neap, eddy_phase: 0.0, tick: 1100 }
   var game = with_load(water, laid_out(vec(14.0, 22.0), vec(-1.0, 0.0), 14.0, water), 40)
