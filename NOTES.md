@@ -1,8 +1,7 @@
 # Notes
 
 ## Open questions
-- SPEC.md counts every duck as afloat, penned or gone to sea, and doesn't mention those still in the container. Here a duck is counted from the moment that it spills.
-- Should a tangle cost the load? Ducks don't hold the boom open, so a twist can squeeze a whole load into one fold, and lose it when the tugs snatch that fold away, even at one notch. The alternative is for ducks to push back on the boom.
+None.
 
 ## Rules that must always hold
 1. A duck gets under the boom only at a spot that's moving through the water faster than the limit on the screen.
@@ -13,6 +12,9 @@
 6. Tugs and ducks stay off the land.
 7. Every round ends, and careful towing pens more ducks than racing or doing nothing.
 8. Two notches keeps the boom within the limit on a straight tow in open water, on any heading and at any moment of any tide, while it trails behind.
+9. In open water, with neither tug above one notch, no duck goes under because the boom squeezed it or snagged on it. On the neap tide, land and all, at most 1 in 100 drawn runs at one notch loses ten ducks or more.
+10. The boom never measures more than 28 m along its links, and no tangle jams the tugs.
+11. In a round where neither tug is ever above two notches, the gauge never reads over 10 knots. It always shows the true speed.
 
 ## Other rules
 - The speed of each of the boom's 20 links is that of its slowest spot, to the nearest tenth of a knot. So a link that swings about one end holds its ducks. The gauge shows the fastest link. Exactly 2.0 holds every duck.
@@ -22,6 +24,10 @@
 - The container spills 25 ducks every 15 seconds until it's empty.
 - The three notches are 0.8, 1.65 and 3.5 knots through the water on any heading, less the boom's drag. The harbor draws at 1.2 knots, so it takes two notches to leave the net.
 - A stopped tug drifts with the water. Tugs and the boom can't enter the pen or leave the bay, and hitting land does no damage.
-- Tugs bump each other, but pass over ducks and over the boom. A duck that's caught in a tangle snags the boom. The snag goes along with the rest of the boom where it can, and the boom may stretch for a second or two and then whip back.
+- Tugs bump each other, but pass over ducks and over the boom.
+- Ducks take up room, and hold the boom open. A loop or fold that closes on them stops closing, and may hold the tugs back until they steer back. They pack down to 0.5 m apart in an open pocket, and swell to 1.1 m over some seconds while the boom crosses itself.
+- Only a closed loop is sure to keep its ducks. If one tug pulls the boom out straight past the other without crossing it, the load spills from the mouth.
+- Ducks in the container are shown apart, as "To spill". Each is counted from when it spills.
+- The scripted skipper in src/game.tests averages within 10 ducks of 144, 140 and 90 on the three tides, and a round plays at 20 ticks a second with all 200 ducks afloat.
 - Alt and a key counts as Esc, since a terminal sends them alike. The key itself then counts only if it steers.
 - 60, 110 and 160 penned ducks earn one, two and three stars. The best score on each tide lasts until the program ends, and nothing is saved.
