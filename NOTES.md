@@ -26,7 +26,7 @@ None.
 - A stopped tug drifts with the water. Tugs and the boom can't enter the pen or leave the bay, and hitting land does no damage.
 - Tugs bump each other, but pass over ducks and over the boom.
 - Ducks take up room, and hold the boom open. A loop or fold that closes on them stops closing, and may hold the tugs back until they steer back. They pack down to 0.5 m apart in an open pocket, and swell to 1.1 m over some seconds while the boom crosses itself.
-- Only a closed loop is sure to keep its ducks. If one tug pulls the boom out straight past the other without crossing it, the load spills from the mouth.
+- If one tug drags the boom out straight past the other, the pocket unrolls, and its load spills from the mouth.
 - Ducks in the container are shown apart, as "To spill". Each is counted from when it spills.
 - The scripted skipper in src/game.tests averages within 10 ducks of 144, 140 and 90 on the three tides, and a round plays at 20 ticks a second with all 200 ducks afloat.
 - Alt and a key counts as Esc, since a terminal sends them alike. The key itself then counts only if it steers.

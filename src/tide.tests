@@ -18,6 +18,13 @@ test "late in the ebb, all of the open bay runs to sea" {
   expect tide_at(170, each(Strength.all)).current(point).x > 1.0
 }
 
+test "no current comes near 10 knots, so a boom that stands still can't read that" {
+  water = tide_at(each(0, 55, 180), each(Strength.all))
+  for spot in 0..81 * 43 {
+    expect water.current(vec(F64(spot % 81), F64(spot / 81))).length() < 3.5 * knot
+  }
+}
+
 test "the harbor draws toward the pen at any state of the tide" {
   expect tide_at(each(0, 55, 180), :spring).current(vec(F64(each(8..19)), 22.0)).x < 0.0
 }
