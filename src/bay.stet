@@ -78,6 +78,11 @@ pub fn ground_at(point: Vec) -> Ground? {
   banks.first_where(each => each.clearance(point) < 0.0)?.ground
 }
 
+// The harbor is the water between the two piers, whose middles are 2 m from its sides.
+pub fn is_in_harbor(point: Vec) -> Bool {
+  point.x < harbor_mouth_x and harbor_north - 2.0 <= point.y <= harbor_south + 2.0
+}
+
 pub fn is_in_pen(point: Vec) -> Bool { point.x < net_x and harbor_north <= point.y <= harbor_south }
 
 test "there's open water from the pen to the sea" {

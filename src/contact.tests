@@ -21,7 +21,8 @@ fn Tow.run(edit self, left: [Command], right: [Command], seconds: Int) {
   for command in right { @rig.steer(:right, command) }
   for _ in 0..seconds * tide.ticks_per_second {
     @width = raft.width_after(@width, @rig.joints)
-    outcome = settle(@rig, high_water, @ducks, drift.drifted(@ducks, high_water, edit @rng), @width)
+    wishes = drift.drifted(@ducks, high_water, :first_spill, edit @rng)
+    outcome = settle(@rig, high_water, @ducks, wishes, @width)
     @rig = outcome.rig
     for index, edit duck in @ducks { duck.motion = outcome.motions[index] }
   }

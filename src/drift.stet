@@ -4,6 +4,7 @@ import random
 import ./bay
 import ./flock { Duck, Motion }
 import ./geometry { Vec, vec }
+import ./job { Job }
 import ./tide { Tide, tick_seconds, ticks_per_second }
 
 // The container leaks in gushes, which makes rafts of ducks that are worth chasing.
@@ -31,18 +32,18 @@ pub fn leak(water: Tide, edit rng: random.Rng) -> Motion? {
 }
 
 // Returns each duck's motion after a tick.
-pub fn drifted(ducks: [Duck], water: Tide, edit rng: random.Rng) -> List<Motion> {
+pub fn drifted(ducks: [Duck], water: Tide, job: Job, edit rng: random.Rng) -> List<Motion> {
   afloat = ducks.filter_map(duck => if duck.fate is :afloat { duck.motion.position } else { none })
   List.filled_by(ducks.size, index => match ducks[index].fate {
-    :afloat => floated(ducks[index].motion, afloat, water, edit rng)
+    :afloat => floated(ducks[index].motion, afloat, water, job, edit rng)
     :penned => berthed(ducks[index].motion, index)
     :at_sea => ducks[index].motion
   })
 }
 
-fn floated(motion: Motion, others: [Vec], water: Tide, edit rng: random.Rng) -> Motion {
+fn floated(motion: Motion, others: [Vec], water: Tide, job: Job, edit rng: random.Rng) -> Motion {
   position = motion.position
-  var push = (water.current(position) - motion.velocity) * water_grip
+  var push = (water.current(position) + job.wind(position) - motion.velocity) * water_grip
   push += vec(rng.float() - 0.5, rng.float() - 0.5) * 2.0 * jostle
   push += (bay.keep_off_land(position, backwash_reach) - position) * backwash
   for other in others {

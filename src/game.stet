@@ -7,6 +7,7 @@ import ./drift
 import ./flock { Flock, Motion }
 import ./geometry { Vec }
 import ./helm { Command }
+import ./job { Job }
 import ./raft
 import ./rig { Hand, Rig, has_same_orders, link_count, only_one_obeyed }
 import ./sweep { Sweep }
@@ -18,6 +19,7 @@ pub const splash_ticks = 14
 pub data Splash { position: Vec, tick: Size }
 
 pub type Game {
+  pub readonly job: Job,
   pub readonly tide: Tide,
   pub readonly rig: Rig,
   pub readonly flock: Flock,
@@ -27,10 +29,10 @@ pub type Game {
   rng: random.Rng,
 }
 
-pub fn Game.new(strength: Strength, seed: Int) -> Game {
+pub fn Game.new(strength: Strength, seed: Int, job: Job = :first_spill) -> Game {
   var rng = random.new(seed)
   (water, rig) = (Tide { strength, eddy_phase: rng.float() * tau }, Rig.new())
-  Game { tide: water, rig, flock: Flock.new(), sweep: Sweep.between(rig, rig, water), rng }
+  Game { job, tide: water, rig, flock: Flock.new(), sweep: Sweep.between(rig, rig, water), rng }
 }
 
 pub fn Game.is_over(self) -> Bool {
@@ -92,7 +94,7 @@ pub fn Game.step(edit self) {
 
   @tide.tick += 1
   @duck_width = raft.width_after(@duck_width, @rig.joints)
-  wishes = drift.drifted(@flock.ducks, @tide, edit @rng)
+  wishes = drift.drifted(@flock.ducks, @tide, @job, edit @rng)
   outcome = contact.settle(@rig, @tide, @flock.ducks, wishes, @duck_width)
   (@rig, @sweep) = (outcome.rig, outcome.sweep)
   @splashes.retain(splash => @tide.tick - splash.tick < splash_ticks)

@@ -4,6 +4,7 @@ import extra/tui { Color, Run, Style }
 import ./flock { Flock }
 import ./geometry { Vec }
 import ./helm { Helm, Notch }
+import ./job { Job }
 import ./rig { Hand, Rig, boom_length }
 import ./sprites { duck_color, hull_color }
 import ./sweep { Link, Sweep, Tenths, speed_limit }
@@ -103,4 +104,11 @@ fn knots(speed: Tenths) -> Text { "{speed / 10}.{speed % 10}" }
 
 pub fn mouth_gauge(rig: Rig) -> List<Run> {
   [plain("Mouth {rig.mouth().to_fixed(0).pad_start(2)}/{boom_length} m")]
+}
+
+// The arrow points the way that the ducks are carried, as the tide's does.
+pub fn wind_gauge(job: Job) -> List<Run> {
+  if job.wind_knots == 0.0 { return [] }
+  arrow = if job.wind_knots > 0.0 { "↓" } else { "↑" }
+  [bright(" Wind {arrow}", :cyan), plain(" {job.wind_knots.abs().to_fixed(1)} kn")]
 }

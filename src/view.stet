@@ -52,7 +52,9 @@ pub fn show(edit app: App) {
 
 fn show_round(game: Game) {
   ui.styled_text(gauges.duck_gauge(game.flock) + gauges.tide_gauge(game.tide))
-  ui.styled_text(gauges.speed_gauge(game.sweep) + gauges.mouth_gauge(game.rig))
+  ui.styled_text(
+    gauges.speed_gauge(game.sweep) + gauges.mouth_gauge(game.rig) + gauges.wind_gauge(game.job)
+  )
   ui.canvas((edit frame) => draw_scene(edit frame, game))
   helms = Hand.all.flat_map(hand => gauges.helm_gauge(hand, game.rig.helm(hand)))
   ui.styled_text(helms + [gauges.plain("e u stop one  Space stop both  p pause")])

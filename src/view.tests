@@ -3,6 +3,7 @@ import ./app { skip_to }
 import ./flock { Flock, Motion }
 import ./game { staged, with_speeds }
 import ./geometry { vec }
+import ./job { Job }
 import ./rig { Rig, laid_out, link_count }
 import ./staging { order_notches, settled }
 import ./tide { Tide }
@@ -229,6 +230,16 @@ test "the tide and its clock are shown" {
   var player = Player.new()
   expect player.screen().contains("Flood ← 0.3 kn  3:00")
   expect player.wait(2s).contains("2:58")
+}
+
+test "the wind is shown on the jobs that have one" {
+  (job, ending) = each(
+    (Job.first_spill, "Mouth 16/26 m"),
+    (Job.north_wind, "Mouth 16/26 m Wind ↓ 0.2 kn"),
+    (Job.worn_boom, "Mouth 16/26 m"),
+    (Job.night_shift, "Mouth 16/26 m Wind ↑ 0.3 kn"),
+  )
+  expect screen_of(Game.new(:neap, 1, job))[1].ends_with(ending)
 }
 
 test "the whole bay is shown, from the pen to the sea" {

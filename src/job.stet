@@ -1,0 +1,17 @@
+// The jobs, and what's different about each.
+import ./bay
+import ./geometry { Vec, vec }
+import ./tide { knot }
+
+// `wind_knots` is how fast the wind carries a duck south, and is negative for north.
+pub table Job | title: Str    | wind_knots: F64 {
+  first_spill | "First spill" | 0.0
+  north_wind  | "North wind"  | 0.2
+  worn_boom   | "Worn boom"   | 0.0
+  night_shift | "Night shift" | -0.3
+}
+
+// The velocity that the wind adds to a duck that's afloat at this point.
+pub fn Job.wind(self, point: Vec) -> Vec {
+  vec(0.0, if bay.is_in_harbor(point) { 0.0 } else { @wind_knots * knot })
+}
