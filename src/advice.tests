@@ -1,5 +1,5 @@
 // The briefing and README.md say that two notches is safe for a straight tow in open water, with
-// the boom trailing behind. These tests hold them to it.
+// the boom trailing behind, or one notch on Worn boom. These tests hold them to it.
 import math { pi, tau }
 import ./game { Game }
 import ./geometry { Vec, vec }
@@ -30,7 +30,7 @@ fn tow_from(take game: Game, orders: (Int, Int), under_way: Int = 13) -> Game {
     top = max(top, game.sweep.top_speed())
   }
 
-  expect top <= 20
+  expect top <= if game.job is :worn_boom { 15 } else { 20 }
   expect top >= under_way and game.tide.tick >= start + 30  // Otherwise it never got under way.
   game
 }
@@ -80,4 +80,18 @@ test "a closed pocket stays within the limit at the end of a spring ebb" {
   water = Tide { strength: :spring, eddy_phase: 4.71, tick: 3400 }
   closed = folded(vec(53.27, 23.44), heading_of((-2, 2)), 0.0, water)
   _ = tow_from(with_load(water, closed, 0), (-2, 2))
+}
+
+test "on Worn boom, one notch stays within the limit on every heading, and keeps its load" {
+  set_time_limit(120s)
+  orders = each([(1, 0), (1, 1), (0, 1), (-1, 1), (-1, 0), (-1, -1), (0, -1), (1, -1)])
+  heading = heading_of(orders)
+  late_ebb = Tide { strength: :spring, eddy_phase: 4.71, tick: 3400 }
+  for water in [flood, slack, ebb, late_ebb] {
+    for (mouth, load) in [(3.0, 0), (8.0, 25), (16.0, 25), (22.0, 0)] {
+      rig = laid_out(vec(48.0 - heading.x * 7.5, 22.0 + heading.y * 2.0), heading, mouth, water)
+      game = tow_from(with_load(water, rig, load, :worn_boom), orders, under_way: 4)
+      expect game.flock.ducks[..load].all(duck => encloses(game.rig, duck.motion.position))
+    }
+  }
 }

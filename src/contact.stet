@@ -6,7 +6,7 @@ import ./flock { Duck, Motion }
 import ./geometry { Vec, vec, distance, nearest_fraction }
 import ./raft { Raft, duck_mass, reach, standoff }
 import ./rig { Rig, has_same_orders, link_count }
-import ./sweep { Link, Sweep, Tenths, allows_rest, point_on, speed_limit }
+import ./sweep { Link, Sweep, Tenths, allows_rest, point_on }
 import ./tide { Tide, tick_seconds }
 
 // Ducks go under at one of this many speeds, a tenth of a knot apart from the limit up. So a little
@@ -29,9 +29,16 @@ const tries = 8
 const pinch_weight = 30.0
 
 // `wishes` has the motion that each duck would have if there were no boom.
-pub fn settle(rig: Rig, water: Tide, ducks: [Duck], wishes: [Motion], duck_width: F64) -> Outcome {
+pub fn settle(
+  rig: Rig,
+  water: Tide,
+  limit: Tenths,
+  ducks: [Duck],
+  wishes: [Motion],
+  duck_width: F64,
+) -> Outcome {
   require wishes.size == ducks.size
-  claim identical(result.sweep, Sweep.between(rig, result.rig, water))
+  claim identical(result.sweep, Sweep.between(rig, result.rig, water, limit))
   claim obeys(result.sweep, ducks, result.motions)
   claim has_same_orders(result.rig, rig)  // even if the tick is refused
   claim never_whips(rig, result.rig, result.sweep)
@@ -39,7 +46,9 @@ pub fn settle(rig: Rig, water: Tide, ducks: [Duck], wishes: [Motion], duck_width
   // A duck in a narrow crack of the boom can be too light to hold it open, and have nowhere to go.
   var masses = List.filled(ducks.size, duck_mass)
   for _ in 0..tries {
-    outcome = try_tick(rig, water, ducks, wishes, masses, duck_width) catch Pinched { duck } {
+    outcome = try_tick(
+      rig, water, limit, ducks, wishes, masses, duck_width,
+    ) catch Pinched { duck } {
       masses[duck] *= pinch_weight
       continue
     }
@@ -50,7 +59,7 @@ pub fn settle(rig: Rig, water: Tide, ducks: [Duck], wishes: [Motion], duck_width
 
   // Otherwise everything waits for a tick.
   halted = rig.halted()
-  sweep = Sweep.between(rig, halted, water)
+  sweep = Sweep.between(rig, halted, water, limit)
   motions = ducks.map(duck => duck.motion)
   prove every duck in ducks { sweep.allows(duck.motion.position, duck.motion.position) } by {
     allows_rest(sweep, duck.motion.position)
@@ -64,6 +73,7 @@ pub fn settle(rig: Rig, water: Tide, ducks: [Duck], wishes: [Motion], duck_width
 fn try_tick(
   rig: Rig,
   water: Tide,
+  limit: Tenths,
   ducks: [Duck],
   wishes: [Motion],
   masses: [F64],
@@ -71,22 +81,22 @@ fn try_tick(
 ) -> Outcome {
   require wishes.size == ducks.size
   claim if succeeds {
-    identical(result.sweep, Sweep.between(rig, result.rig, water))
+    identical(result.sweep, Sweep.between(rig, result.rig, water, limit))
       and obeys(result.sweep, ducks, result.motions)
       and has_same_orders(result.rig, rig)
   }
 
   var load = Raft(rig.joints, ducks, wishes, masses, duck_width, (_, _) => true)
   var next = rig.advanced(water, edit load)
-  var sweep = Sweep.between(rig, next, water)
-  if sweep.top_speed() > speed_limit {
+  var sweep = Sweep.between(rig, next, water, limit)
+  if sweep.top_speed() > limit {
     load = Raft(rig.joints, ducks, wishes, masses, duck_width, (link, duck) => {
       was_pinched = masses[duck] > duck_mass  // perhaps by a link that slowed when it let go
-      was_pinched or sweep.speeds[link] <= holding_speed(duck)
+      was_pinched or sweep.speeds[link] <= holding_speed(limit, duck)
     })
 
     next = rig.advanced(water, edit load)
-    sweep = Sweep.between(rig, next, water)
+    sweep = Sweep.between(rig, next, water, limit)
   }
 
   Outcome { rig: next, sweep, motions: place_all(sweep, ducks, load.amend(wishes)) }
@@ -98,7 +108,7 @@ fn is_whipping(rig: Rig, sweep: Sweep) -> Bool {
 }
 
 // The fastest that a link can go and still hold this duck.
-fn holding_speed(duck: Int) -> Tenths { speed_limit + duck % buoyancies }
+fn holding_speed(limit: Tenths, duck: Int) -> Tenths { limit + duck % buoyancies }
 
 // Whether the moves take no duck through a slow link, or onto the land.
 pub spec fn obeys(sweep: Sweep, ducks: [Duck], motions: [Motion]) -> Bool {
@@ -130,7 +140,7 @@ fn place_all(sweep: Sweep, ducks: [Duck], wishes: [Motion]) -> List<Motion> {
     }
 
     from = duck.motion.position
-    to = place(sweep, from, wishes[index].position, holding_speed(index))
+    to = place(sweep, from, wishes[index].position, holding_speed(sweep.limit, index))
       else fail Pinched { duck: index }
     motions[index] = Motion { position: to, velocity: (to - from) / tick_seconds }
   }

@@ -22,7 +22,7 @@ fn Tow.run(edit self, left: [Command], right: [Command], seconds: Int) {
   for _ in 0..seconds * tide.ticks_per_second {
     @width = raft.width_after(@width, @rig.joints)
     wishes = drift.drifted(@ducks, high_water, :first_spill, edit @rng)
-    outcome = settle(@rig, high_water, @ducks, wishes, @width)
+    outcome = settle(@rig, high_water, 20, @ducks, wishes, @width)
     @rig = outcome.rig
     for index, edit duck in @ducks { duck.motion = outcome.motions[index] }
   }
@@ -64,7 +64,7 @@ fn line_at(x: F64) -> sweep.Line {
 }
 
 // Pushes that boom for two seconds at a row of 70 idle ducks, and returns how many go under.
-fn slipped_at(tenths: Int) -> Int {
+fn slipped_at(tenths: Int, limit: Tenths = 20) -> Int {
   var x = 40.0
   var ducks = List.filled_by(70, index => {
     position = vec(41.0, 14.0 + F64(index) * 0.25)
@@ -73,7 +73,13 @@ fn slipped_at(tenths: Int) -> Int {
 
   stride = F64(tenths) / 10.0 * tide.knot * tick_seconds
   for _ in 0..40 {
-    push = Sweep { before: line_at(x), after: line_at(x + stride), speeds: [tenths; link_count] }
+    push = Sweep {
+      before: line_at(x),
+      after: line_at(x + stride),
+      speeds: [tenths; link_count],
+      limit,
+    }
+
     motions = place_all(push, ducks, ducks.map(duck => duck.motion))
     for index, edit duck in ducks { duck.motion = motions[index] }
     x += stride
@@ -95,6 +101,11 @@ test slipped_at {
   40 => 70
 }
 
+test "a worn boom holds every duck at 1.5 knots, loses a few at 1.6, and loses them all at 2.2" {
+  (tenths, slipped) = each((10, 0), (15, 0), (16, 10), (19, 40), (21, 60), (22, 70), (40, 70))
+  expect slipped_at(tenths, limit: 15) == slipped
+}
+
 test "a duck that's shoved into any corner of the coast stays on the water" {
   corner = each(
     vec(19.0, 8.0),
@@ -104,7 +115,13 @@ test "a duck that's shoved into any corner of the coast stays on the water" {
     vec(8.0, 11.0),
     vec(8.0, 33.0),
   )
-  far_away = Sweep { before: line_at(70.0), after: line_at(70.0), speeds: [0; link_count] }
+  far_away = Sweep {
+    before: line_at(70.0),
+    after: line_at(70.0),
+    speeds: [0; link_count],
+    limit: 20,
+  }
+
   var shoves = 0
   for spot in 0..400 {
     from = corner + vec(F64(spot % 20 - 10), F64(spot / 20 - 10)) * 0.2

@@ -28,11 +28,14 @@ pub type Game {
   duck_width: F64 = raft.squeezed_width,
   rng: random.Rng,
 }
+  // The limit that holds the ducks, and that's shown, is 1.5 knots on Worn boom and otherwise 2.0.
+  claim @sweep.limit == if @job is :worn_boom { 15 } else { 20 }
 
 pub fn Game.new(strength: Strength, seed: Int, job: Job = :first_spill) -> Game {
   var rng = random.new(seed)
   (water, rig) = (Tide { strength, eddy_phase: rng.float() * tau }, Rig.new())
-  Game { job, tide: water, rig, flock: Flock.new(), sweep: Sweep.between(rig, rig, water), rng }
+  sweep = Sweep.between(rig, rig, water, job.speed_limit)
+  Game { job, tide: water, rig, flock: Flock.new(), sweep, rng }
 }
 
 pub fn Game.is_over(self) -> Bool {
@@ -55,7 +58,7 @@ pub fn Game.steer(edit self, hand: Hand, command: Command) {
 pub fn Game.step(edit self) {
   // A duck crosses the boom only where it's over the limit, by the speeds that are then shown.
   claim if not (old self).is_over() {
-    identical(@sweep, Sweep.between(old @rig, @rig, @tide))
+    identical(@sweep, Sweep.between(old @rig, @rig, @tide, @job.speed_limit))
       and every index, duck in old @flock.ducks {
         if duck.fate is :afloat {
           @sweep.allows(duck.motion.position, @flock.ducks[index].motion.position)
@@ -95,7 +98,7 @@ pub fn Game.step(edit self) {
   @tide.tick += 1
   @duck_width = raft.width_after(@duck_width, @rig.joints)
   wishes = drift.drifted(@flock.ducks, @tide, @job, edit @rng)
-  outcome = contact.settle(@rig, @tide, @flock.ducks, wishes, @duck_width)
+  outcome = contact.settle(@rig, @tide, @job.speed_limit, @flock.ducks, wishes, @duck_width)
   (@rig, @sweep) = (outcome.rig, outcome.sweep)
   @splashes.retain(splash => @tide.tick - splash.tick < splash_ticks)
   for position in slips(@sweep, @flock, outcome.motions) {

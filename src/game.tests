@@ -7,7 +7,8 @@ pub fn with_speeds(game: Game, speeds: [Int; link_count]) -> Game {
 
 // Returns a round that has reached this state, for tests that can't wait to steer there.
 pub fn staged(water: Tide, rig: Rig, flock: Flock, job: Job = :first_spill) -> Game {
-  Game { job, tide: water, rig, flock, sweep: Sweep.between(rig, rig, water), rng: random.new(1) }
+  sweep = Sweep.between(rig, rig, water, job.speed_limit)
+  Game { job, tide: water, rig, flock, sweep, rng: random.new(1) }
 }
 
 test "left alone, the container empties and the ebb takes nearly every duck" {

@@ -7,7 +7,7 @@ import ./helm { Helm, Notch }
 import ./job { Job }
 import ./rig { Hand, Rig, boom_length }
 import ./sprites { duck_color, hull_color }
-import ./sweep { Link, Sweep, Tenths, speed_limit }
+import ./sweep { Link, Sweep, Tenths }
 import ./tide { Stage, Tide, knot }
 
 pub fn plain(text: Str) -> Run { Run { text } }
@@ -72,32 +72,35 @@ const tenths_per_cell = 2
 // The speed of the water against the fastest part of the boom, on a bar that's marked at the limit.
 pub fn speed_gauge(sweep: Sweep) -> List<Run> {
   speed = sweep.top_speed()
-  (verdict, color) = speed_verdict(speed)
+  (verdict, color) = speed_verdict(speed, sweep.limit)
   var bar = ""
   for cell in 0..bar_cells {
-    if cell * tenths_per_cell == speed_limit { bar.add("┃") }
-    bar.add(if speed > cell * tenths_per_cell { "■" } else { "·" })
+    // The cells are shifted so that one of them starts at the limit.
+    start = cell * tenths_per_cell + sweep.limit % tenths_per_cell
+    if start == sweep.limit { bar.add("┃") }
+    bar.add(if speed > start { "■" } else { "·" })
   }
 
   [
     plain("Boom "),
     bright("{knots(speed).pad_start(4)} kn {bar}", color),
-    plain(" Limit {knots(speed_limit)} kn "),
+    plain(" Limit {knots(sweep.limit)} kn "),
     bright(verdict.pad_end(10), color),
   ]
 }
 
-fn speed_verdict(speed: Tenths) -> (Str, Color) {
-  claim (result.0 == "TOO FAST") == (speed > 20)
+fn speed_verdict(speed: Tenths, limit: Tenths) -> (Str, Color) {
+  claim (result.0 == "TOO FAST") == (speed > limit)
 
-  if speed > speed_limit { return ("TOO FAST", :red) }
-  if speed > speed_limit - 2 { ("easy now", :yellow) } else { ("", :green) }
+  if speed > limit { return ("TOO FAST", :red) }
+  if speed > limit - 2 { ("easy now", :yellow) } else { ("", :green) }
 }
 
 // No duck can get under the boom without the gauge's warning.
 pub proof fn warns_of_every_slip(sweep: Sweep, link: Link, from: Vec, to: Vec) {
   require sweep.allows(from, to) and sweep.crosses(link, from, to)
-  claim sweep.top_speed() > 20 and speed_verdict(sweep.top_speed()).0 == "TOO FAST"
+  claim sweep.top_speed() > sweep.limit
+    and speed_verdict(sweep.top_speed(), sweep.limit).0 == "TOO FAST"
 }
 
 fn knots(speed: Tenths) -> Text { "{speed / 10}.{speed % 10}" }

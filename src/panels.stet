@@ -4,6 +4,7 @@ import extra/tui { Run, Style }
 import ./app { App }
 import ./flock { cargo }
 import ./gauges { bright, plain }
+import ./job { Job }
 import ./sprites { duck_color, hull_color }
 import ./tide { Strength }
 
@@ -35,7 +36,8 @@ fn beside_duck(children: fn()) {
 
 fn key_hint(key: Str, action: Str) -> List<Run> { [bright(key, :cyan), plain(" {action}   ")] }
 
-fn controls() {
+fn controls(job: Job) {
+  safe_notches = if job is :worn_boom { "One" } else { "Two" }
   ui.column(() => {
     ui.styled_text([
       bright("Left tug   w a s d", hull_color(:left)),
@@ -46,7 +48,7 @@ fn controls() {
       plain(" or arrows   u stops it"),
     ])
     ui.text(
-      "Tap, don't hold. Each tap adds a notch of speed that way, and the tug keeps going. Two is safe for a straight tow in open water, with the boom trailing behind. Ease off to turn, by the land and at the harbor's mouth."
+      "Tap, don't hold. Each tap adds a notch of speed that way, and the tug keeps going. {safe_notches} is safe for a straight tow in open water, with the boom trailing behind. Ease off to turn, by the land and at the harbor's mouth."
     )
   })
 }
@@ -58,7 +60,7 @@ pub fn briefing(app: App) {
         "A cracked container is spilling {cargo} rubber ducks. Get behind them, and tow them into the harbor before the ebb takes them. Wherever the boom goes over its speed limit, they slip underneath."
       )
     )
-    controls()
+    controls(app.game.job)
     ui.styled_text(Strength.all.flat_map(strength => tide_choice(strength, app)))
     ui.styled_text(
       key_hint("Enter", "cast off") + key_hint("1 2 3", "choose the tide") + key_hint("q", "quit")
@@ -78,9 +80,9 @@ fn tide_choice(strength: Strength, app: App) -> List<Run> {
   ]
 }
 
-pub fn pause() {
+pub fn pause(job: Job) {
   panel("Paused", 66, () => {
-    controls()
+    controls(job)
     ui.styled_text(
       key_hint("Enter", "carry on") + key_hint("r", "start again") + key_hint("q", "quit")
     )

@@ -18,7 +18,7 @@ pub spec fn is_in_pocket(line: Line, point: Vec) -> Bool {
 // While the boom is within the limit, the only way into or out of the pocket is through its mouth.
 pub proof fn holds_its_load(sweep: Sweep, from: Vec, to: Vec) {
   require sweep.allows(from, to)
-  require every link in 0..link_count { sweep.speeds[link] <= 20 }
+  require every link in 0..link_count { sweep.speeds[link] <= sweep.limit }
   claim (is_in_pocket(sweep.before, from) != is_in_pocket(sweep.after, to))
     == sweep.passes_between(0, link_count, from, to)
 

@@ -4,6 +4,7 @@ import ./bay
 import ./flock { Flock, Motion }
 import ./game { Game, staged }
 import ./geometry { Vec, vec }
+import ./job { Job }
 import ./rig { Hand, Rig, link_count }
 import ./tide { Tide }
 
@@ -19,7 +20,7 @@ pub fn order_notches(edit game: Game, hand: Hand, east: Int, south: Int) {
 }
 
 // Returns a round whose first `load` ducks are packed in a spiral, in the middle of the pocket.
-pub fn with_load(water: Tide, rig: Rig, load: Int) -> Game {
+pub fn with_load(water: Tide, rig: Rig, load: Int, job: Job = :first_spill) -> Game {
   mouth = rig.tug(:left).position.mix(rig.tug(:right).position, 0.5)
   middle = mouth.mix(rig.joints[link_count / 2].position, 0.55)
   var flock = Flock.new()
@@ -29,7 +30,7 @@ pub fn with_load(water: Tide, rig: Rig, load: Int) -> Game {
     flock.spill(Motion { position, velocity: water.current(position) })
   }
 
-  staged(water, rig, flock)
+  staged(water, rig, flock, job)
 }
 
 // Whether nothing is touching the land, or has reached the harbor's shelter or the edge of the map.

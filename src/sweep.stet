@@ -7,22 +7,28 @@ import ./tide { Tide, knot, tick_seconds }
 // over a rounding.
 pub type Tenths = Int
 
-pub const speed_limit: Tenths = 20
-
 pub type Link = Int where 0 <= it < link_count
 pub type Line = [Vec; link_count + 1]
 
 // `speeds` says how fast the slowest spot on each link moves through the water. So if a link is
-// over the limit, then so is whatever part of it a duck goes under.
-pub data Sweep { before: Line, after: Line, speeds: [Tenths; link_count] }
+// over the limit, then so is whatever part of it a duck goes under. The rule, the gauge and
+// the foam all read the limit from here.
+pub data Sweep { before: Line, after: Line, speeds: [Tenths; link_count], limit: Tenths }
 
-pub fn Sweep.between(before: Rig, after: Rig, water: Tide) -> Sweep {
+pub fn Sweep.between(before: Rig, after: Rig, water: Tide, limit: Tenths) -> Sweep {
+  claim result.limit == limit
   claim every joint in 0..=link_count {
     identical(result.before[joint], before.joints[joint].position)
       and identical(result.after[joint], after.joints[joint].position)
   }
 
-  var sweep = Sweep { before: line_of(before), after: line_of(after), speeds: [0; link_count] }
+  var sweep = Sweep {
+    before: line_of(before),
+    after: line_of(after),
+    speeds: [0; link_count],
+    limit,
+  }
+
   for link in 0..link_count {
     tenths = sweep.slowest_speed(link, water) / knot * 10.0
     sweep.speeds[link] = tenths.round().to_int() else panic("the boom's speed isn't finite")
@@ -62,7 +68,7 @@ pub fn point_on(line: Line, link: Link, fraction: F64) -> Vec {
   line[link].mix(line[link + 1], fraction)
 }
 
-pub fn Sweep.is_too_fast(self, link: Link) -> Bool { @speeds[link] > speed_limit }
+pub fn Sweep.is_too_fast(self, link: Link) -> Bool { @speeds[link] > @limit }
 
 pub fn Sweep.top_speed(self) -> Tenths {
   claim @speeds.has(result) and every speed in @speeds { speed <= result }
@@ -73,7 +79,7 @@ pub fn Sweep.top_speed(self) -> Tenths {
 // Whether a duck may move from one point to another during this tick.
 pub fn Sweep.allows(self, from: Vec, to: Vec) -> Bool {
   claim result == every link in 0..link_count {
-    if @crosses(link, from, to) { @speeds[link] > 20 }
+    if @crosses(link, from, to) { @speeds[link] > @limit }
   }
 
   for link in 0..link_count {

@@ -9,8 +9,8 @@ fn straight(x: F64) -> Line {
   line
 }
 
-fn moving(from_x: F64, to_x: F64, speed: Tenths = 0) -> Sweep {
-  Sweep { before: straight(from_x), after: straight(to_x), speeds: [speed; link_count] }
+fn moving(from_x: F64, to_x: F64, speed: Tenths = 0, limit: Tenths = 20) -> Sweep {
+  Sweep { before: straight(from_x), after: straight(to_x), speeds: [speed; link_count], limit }
 }
 
 test "a duck can't swim through a slow boom, even exactly at a joint" {
@@ -35,8 +35,9 @@ test "a duck can go around either end" {
 }
 
 test "a duck gets under only above the limit, and only where it's exceeded" {
-  var sweep = moving(0.0, 0.0, speed: 20)
-  sweep.speeds[5] = 21
+  limit = each(15, 20)
+  var sweep = moving(0.0, 0.0, speed: limit, limit: limit)
+  sweep.speeds[5] = limit + 1
   expect sweep.allows(vec(-1.0, 5.5), vec(1.0, 5.5))
   expect not sweep.allows(vec(-1.0, 6.5), vec(1.0, 6.5))
 }
@@ -44,16 +45,23 @@ test "a duck gets under only above the limit, and only where it's exceeded" {
 test "a boom that's held still against the ebb has the ebb's speed" {
   ebb = Tide { strength: :spring, eddy_phase: 0.0, tick: 3600 }
   (rig, middle) = (Rig.new(), link_count / 2)
-  speeds = Sweep.between(rig, rig, ebb).speeds
+  speeds = Sweep.between(rig, rig, ebb, 20).speeds
   expect (F64(speeds[middle]) / 10.0).is_near(
     ebb.current(rig.joints[middle].position).x / knot,
     0.1,
   )
-  expect speeds[middle] > speed_limit
+  expect speeds[middle] > 20
 }
 
 // A tick in which link 10 of a straight boom has its two ends move at these velocities.
-fn swinging(start: Vec, along: Vec, near_end: Vec, far_end: Vec, water: Tide) -> Sweep {
+fn swinging(
+  start: Vec,
+  along: Vec,
+  near_end: Vec,
+  far_end: Vec,
+  water: Tide,
+  limit: Tenths = 20,
+) -> Sweep {
   before = List.filled_by(link_count + 1, joint => start + along * F64(joint - 10) * 1.3)
   after = List.filled_by(
     link_count + 1,
@@ -63,6 +71,7 @@ fn swinging(start: Vec, along: Vec, near_end: Vec, far_end: Vec, water: Tide) ->
     resting_at(before.map(at => (at.x, at.y))),
     resting_at(after.map(at => (at.x, at.y))),
     water,
+    limit,
   )
 }
 
@@ -77,6 +86,7 @@ test "a duck can't get under the still end of a link whose other end is racing" 
 test "a duck gets under at a spot only if that spot is over the limit, and can if the whole link is" (
   seed: Int,
 ) {
+  (limit, limit_knots) = each((15, 1.5), (20, 2.0))
   var rng = random.new(seed)
   for _ in 0..50 {
     water = Tide {
@@ -89,7 +99,7 @@ test "a duck gets under at a spot only if that spot is over the limit, and can i
     along = vec(rng.float() - 0.5, rng.float() - 0.5).normalize_or_zero()
     velocities =
       [0, 1].map(_ => water.current(start) + vec(rng.float() - 0.5, rng.float() - 0.5) * 8.0 * knot)
-    sweep = swinging(start, along, velocities[0], velocities[1], water)
+    sweep = swinging(start, along, velocities[0], velocities[1], water, limit)
     spots = List.filled_by(50, step => {
       fraction = (F64(step) + 0.5) / 50.0
       from = start + along * 1.3 * fraction
@@ -99,7 +109,9 @@ test "a duck gets under at a spot only if that spot is over the limit, and can i
       (sweep.allows(from + aside, to - aside), (velocity - water.current(to)).length() / 2.0)
     })
 
-    expect spots.all(((gets_under, knots)) => knots > 2.0 or not gets_under)
-    if spots.all(((_, knots)) => knots > 2.2) { expect spots.all(((gets_under, _)) => gets_under) }
+    expect spots.all(((gets_under, knots)) => knots > limit_knots or not gets_under)
+    if spots.all(((_, knots)) => knots > limit_knots + 0.2) {
+      expect spots.all(((gets_under, _)) => gets_under)
+    }
   }
 }

@@ -45,7 +45,7 @@ pub fn show(edit app: App) {
   match app.phase {
     :briefing => panels.briefing(app)
     :playing => {}
-    :paused => panels.pause()
+    :paused => panels.pause(app.game.job)
     :finished => panels.score(app)
   }
 }

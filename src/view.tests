@@ -152,10 +152,10 @@ test "each fate has its own count, and each tug its own orders" {
 }
 
 // One link is going at this speed, and the rest are slower.
-fn with_fastest(link: Int, tenths: Int) -> Game {
+fn with_fastest(link: Int, tenths: Int, job: Job = :first_spill) -> Game {
   var speeds = [min(tenths, 5); link_count]
   speeds[link] = tenths
-  with_speeds(Game.new(:neap, 1), speeds)
+  with_speeds(Game.new(:neap, 1, job), speeds)
 }
 
 test "the gauge shows the fastest link, and passes its mark at 2.1 knots and not at 2.0" {
@@ -168,6 +168,19 @@ test "the gauge shows the fastest link, and passes its mark at 2.1 knots and not
     (107, "10.7 kn ■■■■■■■■■■┃■■■■■ Limit 2.0 kn TOO FAST  "),
   )
   expect screen_of(with_fastest(each(0, 7, 19), tenths))[1] == "Boom {gauge}Mouth 16/26 m"
+}
+
+test "on Worn boom, the gauge passes its mark at 1.6 knots and not at 1.5" {
+  (tenths, gauge) = each(
+    (0, " 0.0 kn ·······┃········ Limit 1.5 kn           "),
+    (13, " 1.3 kn ■■■■■■·┃········ Limit 1.5 kn           "),
+    (14, " 1.4 kn ■■■■■■■┃········ Limit 1.5 kn easy now  "),
+    (15, " 1.5 kn ■■■■■■■┃········ Limit 1.5 kn easy now  "),
+    (16, " 1.6 kn ■■■■■■■┃■······· Limit 1.5 kn TOO FAST  "),
+    (22, " 2.2 kn ■■■■■■■┃■■■■···· Limit 1.5 kn TOO FAST  "),
+  )
+  game = with_fastest(each(0, 7, 19), tenths, :worn_boom)
+  expect screen_of(game)[1] == "Boom {gauge}Mouth 16/26 m"
 }
 
 // The columns and rows of the screen's foam, counted from the bay's corner.
@@ -191,18 +204,19 @@ fn cells_under(game: Game, link: Int, scale: F64) -> Set<(Int, Int)> {
   }))
 }
 
-test "foam is drawn on every link that's at 2.1 knots, and on none that's at 2.0" {
+test "foam is drawn on every link that's a tenth over the job's limit, and on none that's at it" {
   set_time_limit(120s)
+  (job, limit) = each((Job.first_spill, 20), (Job.worn_boom, 15), (Job.night_shift, 20))
   (size, scale) = each(((80, 24), 1.0), ((160, 45), 2.0))
   facing = each(vec(1.0, 0.0), vec(0.0, -1.0), vec(-0.6, 0.8))
   water = Tide { strength: :neap, eddy_phase: 0.0 }
-  adrift = staged(water, laid_out(vec(50.3, 23.1), facing, 18.0, water), Flock.new())
-  expect foam_cells(screen_of(with_speeds(adrift, [20; link_count]), size)).is_empty()
+  adrift = staged(water, laid_out(vec(50.3, 23.1), facing, 18.0, water), Flock.new(), job)
+  expect foam_cells(screen_of(with_speeds(adrift, [limit; link_count]), size)).is_empty()
 
   // The tugs are drawn over the boom, so their hulls can hide the three links at each end.
   for link in 0..link_count {
-    var speeds = [20; link_count]
-    speeds[link] = 21
+    var speeds = [limit; link_count]
+    speeds[link] = limit + 1
     foam = foam_cells(screen_of(with_speeds(adrift, speeds), size))
     expect cells_under(adrift, link, scale).has_all(foam)
     if 3 <= link < link_count - 3 { expect not foam.is_empty() }
