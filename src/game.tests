@@ -5,6 +5,10 @@ pub fn with_speeds(game: Game, speeds: [Int; link_count]) -> Game {
   Game { ..game, sweep: Sweep { ..game.sweep, speeds } }
 }
 
+pub fn with_splash(game: Game, position: Vec) -> Game {
+  Game { ..game, splashes: [Splash { position, tick: game.tide.tick }] }
+}
+
 // Returns a round that has reached this state, for tests that can't wait to steer there.
 pub fn staged(water: Tide, rig: Rig, flock: Flock, job: Job = :first_spill) -> Game {
   sweep = Sweep.between(rig, rig, water, job.speed_limit)

@@ -5,6 +5,7 @@ import ./flock { Duck }
 import ./game { Splash, splash_ticks }
 import ./geometry { Vec, vec }
 import ./helm { Helm }
+import ./light { Light }
 import ./picture { Cell, Picture }
 import ./rig { Hand, Rig, link_count }
 import ./sweep { Link, Sweep, point_on }
@@ -25,10 +26,18 @@ table hull_letter(hand: Hand) -> Char {
   :right => 'R'
 }
 
+fn is_seen(duck: Duck, light: Light) -> Bool {
+  match duck.fate {
+    :afloat => light.reaches(duck.motion.position)
+    :penned => true
+    :at_sea => false
+  }
+}
+
 // A 2 is the nearest thing that a font has to a duck. Where several share a cell, it turns yellow.
-pub fn draw_ducks(edit picture: Picture, ducks: [Duck]) {
+pub fn draw_ducks(edit picture: Picture, ducks: [Duck], light: Light) {
   for duck in ducks {
-    if duck.fate is :at_sea { continue }
+    if not is_seen(duck, light) { continue }
     (column, row) = picture.locate(duck.motion.position)
     edit cell = picture.cell(column, row) else continue
     cell = if cell.glyph == duck_glyph {
@@ -67,8 +76,9 @@ fn draw_link(edit picture: Picture, sweep: Sweep, link: Link) {
 
 const bubbles = ['O', 'o', '°']
 
-pub fn draw_splashes(edit picture: Picture, splashes: [Splash], tick: Int) {
+pub fn draw_splashes(edit picture: Picture, splashes: [Splash], tick: Int, light: Light) {
   for splash in splashes {
+    if not light.reaches(splash.position) { continue }
     (column, row) = picture.locate(splash.position)
     picture.mark(
       column,

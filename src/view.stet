@@ -5,6 +5,7 @@ import ./app { App }
 import ./game { Game }
 import ./gauges
 import ./helm { Command }
+import ./light { Light }
 import ./panels
 import ./picture { Picture }
 import ./rig { Hand, has_same_orders }
@@ -107,10 +108,11 @@ fn press_escape_and(edit app: App, key: Key) {
 
 fn draw_scene(edit frame: Frame, game: Game) {
   var picture = Picture.fitting(frame) else return
-  scenery.draw_bay(edit picture)
-  scenery.draw_ripples(edit picture, game.tide)
-  sprites.draw_ducks(edit picture, game.flock.ducks)
-  sprites.draw_splashes(edit picture, game.splashes, game.tide.tick)
+  light = Light.of(game)
+  scenery.draw_bay(edit picture, light)
+  scenery.draw_ripples(edit picture, game.tide, light)
+  sprites.draw_ducks(edit picture, game.flock.ducks, light)
+  sprites.draw_splashes(edit picture, game.splashes, game.tide.tick, light)
   sprites.draw_boom(edit picture, game.sweep)
   for hand in Hand.all { sprites.draw_tug(edit picture, game.rig, hand) }
   picture.show(edit frame)

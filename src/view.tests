@@ -117,12 +117,12 @@ test "the limit is shown, and the gauge and the boom both warn when it's passed"
   expect eager.contains("Boom  {(F64(speed) / 10.0).to_fixed(1)} kn")
 }
 
-fn frame_of(game: Game, size: (Int, Int)) -> Frame {
+pub fn frame_of(game: Game, size: (Int, Int)) -> Frame {
   var session = ui.Session.new(size)
   session.render((edit provider) => with ui.View = edit provider { show_round(game) })
 }
 
-fn screen_of(game: Game, size: (Int, Int) = (80, 24)) -> List<Text> {
+pub fn screen_of(game: Game, size: (Int, Int) = (80, 24)) -> List<Text> {
   frame_of(game, size).text().lines().map(line => Text(line))
 }
 
