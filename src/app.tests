@@ -1,13 +1,17 @@
 import ./flock { Flock }
-import ./game { staged }
-import ./rig { Rig }
-import ./tide { Tide }
+import ./game { at_tick }
 
 // Skips to a later tick of the round that's being played.
 pub fn skip_to(edit app: App, tick: Size, flock: Flock) {
-  game = staged(Tide { ..app.game.tide, tick }, Rig.new(), flock)
+  game = at_tick(app.game, tick, flock)
   expect app.phase is :playing and not game.is_over()
   app.game = game
+}
+
+// Starts the round from the briefing, as if it had been played this far.
+pub fn take_over(edit app: App, game: Game) {
+  app.game = game
+  app.proceed()
 }
 
 test "the next round has new currents, even after the largest seed" {

@@ -25,6 +25,7 @@ pub type Game {
   pub readonly flock: Flock,
   pub readonly sweep: Sweep,  // how the boom moved in the last tick
   pub readonly splashes: List<Splash> = [],
+  pub readonly slipped: Set<Int> = Set(),  // the ducks that have gone under, by place in the flock
   duck_width: F64 = raft.squeezed_width,
   rng: random.Rng,
 }
@@ -101,22 +102,23 @@ pub fn Game.step(edit self) {
   outcome = contact.settle(@rig, @tide, @job.speed_limit, @flock.ducks, wishes, @duck_width)
   (@rig, @sweep) = (outcome.rig, outcome.sweep)
   @splashes.retain(splash => @tide.tick - splash.tick < splash_ticks)
-  for position in slips(@sweep, @flock, outcome.motions) {
-    @splashes.push(Splash { position, tick: @tide.tick })
+  for duck in slips(@sweep, @flock, outcome.motions) {
+    @splashes.push(Splash { position: outcome.motions[duck].position, tick: @tide.tick })
+    _ = @slipped.add(duck)
   }
 
   @flock.move_to(outcome.motions)
 }
 
-// Returns where ducks went under the boom.
-fn slips(sweep: Sweep, flock: Flock, motions: [Motion]) -> List<Vec> {
-  var positions = List<Vec>()
+// Returns which ducks went under the boom.
+fn slips(sweep: Sweep, flock: Flock, motions: [Motion]) -> List<Int> {
+  var slipped = List<Int>()
   for index, duck in flock.ducks {
     (from, to) = (duck.motion.position, motions[index].position)
     if duck.fate is :afloat and link_count.any_below(link => sweep.crosses(link, from, to)) {
-      positions.push(to)
+      slipped.push(index)
     }
   }
 
-  positions
+  slipped
 }

@@ -1,3 +1,5 @@
+import ./geometry { vec }
+import ./rig { laid_out }
 import ./staging { order_notches, settled }
 
 // Returns the round with the speeds of its last tick replaced.
@@ -13,6 +15,11 @@ pub fn with_splash(game: Game, position: Vec) -> Game {
 pub fn staged(water: Tide, rig: Rig, flock: Flock, job: Job = :first_spill) -> Game {
   sweep = Sweep.between(rig, rig, water, job.speed_limit)
   Game { job, tide: water, rig, flock, sweep, rng: random.new(1) }
+}
+
+// Returns the same round at a later tick, with other ducks.
+pub fn at_tick(game: Game, tick: Size, flock: Flock) -> Game {
+  Game { ..game, tide: Tide { ..game.tide, tick }, flock, splashes: [] }
 }
 
 test "left alone, the container empties and the ebb takes nearly every duck" {
@@ -71,6 +78,27 @@ test "racing through a raft of ducks leaves splashes, which fade" {
   }
 
   expect most >= 5 and game.splashes.is_empty()
+}
+
+// Returns a round in which a racing boom has run over the same duck this many times.
+pub fn run_over(times: Int) -> Game {
+  water = Tide { strength: :neap, eddy_phase: 0.0, tick: 1010 }
+  rig = laid_out(vec(36.0, 22.0), vec(1.0, 0.0), 16.0, water)
+  var game = staged(water, rig, settled(0, 0, 1))
+  for hand in Hand.all { order_notches(edit game, hand, 3, 0) }
+  for _ in 0..40 { game.step() }
+  for _ in 0..times {
+    position = game.rig.joints[link_count / 2].position + vec(1.0, 0.2)
+    game.flock.move_to([Motion { position, velocity: vec(0.0, 0.0) }])
+    for _ in 0..splash_ticks { game.step() }
+    expect game.splashes.size == 1
+  }
+
+  game
+}
+
+test "a duck that goes under three times is counted once" {
+  expect [0, 1, 3].map(times => run_over(times).slipped.size) == [0, 1, 1]
 }
 
 // A simple skipper, who runs out past the ducks, opens the mouth, tows home and waits to unload.

@@ -107,6 +107,7 @@ pub fn score(app: App) {
       ui.styled_text([bright("{stars} ", duck_color), plain(remark)])
       ui.styled_text([bright("{tally.penned} of {cargo} penned", :green)])
       ui.text("{tally.at_sea} gone to sea, {tally.afloat} still afloat")
+      ui.text("{app.game.slipped.size} slipped under the boom")
       ui.text("Your best on a {strength.name} tide: {best}")
     })
 

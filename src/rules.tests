@@ -59,7 +59,7 @@ fn least_length(a: Vec, b: Vec) -> F64 {
   a.cross(b).abs() / (b - a).length()
 }
 
-data Record { slips: Int = 0, longest_stall: Int = 0 }
+data Record { slips: Int = 0, slipped: Set<Int> = Set(), longest_stall: Int = 0 }
 
 fn check_tick(before: Game, after: Game, edit record: Record) {
   expect (after.rig.tug(:left).position - after.rig.tug(:right).position).length() <= 26.0
@@ -91,9 +91,12 @@ fn check_tick(before: Game, after: Game, edit record: Record) {
         fraction = crossing_fraction(before, after, index, link)
         expect through_water(before, after, link, fraction).length() > 2.0
         record.slips += 1
+        _ = record.slipped.add(index)
       }
     }
   }
+
+  expect after.slipped == record.slipped
 }
 
 // Every second or so, one tug gets a new order. Half of those head for a duck, by a notch or two,

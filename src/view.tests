@@ -1,7 +1,7 @@
 // A Session runs the view with no terminal.
-import ./app { skip_to }
+import ./app { skip_to, take_over }
 import ./flock { Flock, Motion }
-import ./game { staged, with_speeds }
+import ./game { run_over, staged, with_speeds }
 import ./geometry { vec }
 import ./job { Job }
 import ./rig { Rig, laid_out, link_count }
@@ -342,6 +342,15 @@ test "60, 110 and 160 ducks earn one, two and three stars" {
   expect screen.contains(stars) and screen.contains(" {penned} of 200 penned")
   expect screen.contains("Low water")
     and screen.contains(" {199 - penned} gone to sea, 1 still afloat")
+}
+
+test "the score says how many ducks slipped under, and the next round starts from none" {
+  var player = Player.arriving()
+  take_over(edit player.app, run_over(3))
+  skip_to(edit player.app, 3599, settled(0, 199, 1))
+  expect player.wait(tick).contains(" 1 slipped under")
+  _ = player.press("\r")
+  expect player.finish("1", 0).contains(" 0 slipped under")
 }
 
 test "each tide keeps its own best score, through worse rounds and abandoned ones" {
