@@ -3,6 +3,7 @@
 import math { pi, tau }
 import ./game { Game }
 import ./geometry { Vec, vec }
+import ./job { Job }
 import ./rig { Hand, folded, laid_out }
 import ./staging { encloses, is_in_open_water, order_notches, with_load }
 import ./tide { Tide }
@@ -36,11 +37,18 @@ fn tow_from(take game: Game, orders: (Int, Int), under_way: Int = 13) -> Game {
 }
 
 // The pocket starts `skew` radians off from dead astern.
-fn tow_safely(orders: (Int, Int), mouth: F64, skew: F64, water: Tide, load: Int) -> Game {
+fn tow_safely(
+  orders: (Int, Int),
+  mouth: F64,
+  skew: F64,
+  water: Tide,
+  load: Int,
+  job: Job = :first_spill,
+) -> Game {
   heading = heading_of(orders)
   middle = vec(51.0 - heading.x * 12.0, 23.0 - heading.y)
   facing = heading.rotate(vec(skew.cos(), skew.sin()))
-  tow_from(with_load(water, laid_out(middle, facing, mouth, water), load), orders)
+  tow_from(with_load(water, laid_out(middle, facing, mouth, water), load, job), orders)
 }
 
 test "two notches stays within the limit on every heading, with any mouth and at any tide" {
@@ -70,9 +78,10 @@ test "two notches stays within the limit to the end of a spring ebb, whatever th
   }
 }
 
-test "a load that's towed at two notches is all kept, on every heading" {
+test "a load that's towed at two notches is all kept, on every heading and in any wind" {
   set_time_limit(120s)
-  game = tow_safely(each(two_notches), each(6.0, 16.0), 0.0, slack, load: 25)
+  job = each(Job.first_spill, Job.north_wind, Job.night_shift)
+  game = tow_safely(each(two_notches), each(6.0, 16.0), 0.0, slack, load: 25, job: job)
   expect game.flock.ducks[..25].all(duck => encloses(game.rig, duck.motion.position))
 }
 

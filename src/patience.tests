@@ -4,9 +4,13 @@ import math { tau }
 import random
 import ./game { Game }
 import ./geometry { vec }
+import ./job { Job }
 import ./rig { Hand, laid_out }
 import ./staging { cells_of, encloses, is_in_open_water, measured, order_notches, slips, with_load }
 import ./tide { Strength, Tide }
+
+// Worn boom doesn't promise that a tangle keeps its load.
+const sound_jobs = [Job.first_spill, Job.north_wind, Job.night_shift]
 
 fn change_course(edit game: Game, notches: Int, edit rng: random.Rng) {
   for hand in Hand.all {
@@ -16,7 +20,7 @@ fn change_course(edit game: Game, notches: Int, edit rng: random.Rng) {
 }
 
 // Returns a round with a load of any size in the middle of the bay, at any state of any tide.
-fn loaded_anyhow(edit rng: random.Rng) -> Game {
+fn loaded_anyhow(job: Job, edit rng: random.Rng) -> Game {
   water = Tide {
     strength: Strength.all[rng.below(3)],
     eddy_phase: rng.float() * tau,
@@ -26,15 +30,15 @@ fn loaded_anyhow(edit rng: random.Rng) -> Game {
   angle = rng.float() * tau
   facing = vec(angle.cos(), angle.sin())
   rig = laid_out(vec(45.0, 23.0) + facing * 4.0, facing, 4.0 + rng.float() * 14.0, water)
-  with_load(water, rig, [1, 2, 4, 8, 15, 30, 60][rng.below(7)])
+  with_load(water, rig, [1, 2, 4, 8, 15, 30, 60][rng.below(7)], job)
 }
 
 test "in open water, one notch never puts the boom over the limit, or a duck under it" {
   set_time_limit(120s)
-  batch = each(0..8)
+  (job, batch) = (each(sound_jobs), each(0..8))
   var ticks = 0
   for seed in batch * 20..batch * 20 + 20 {
-    var rng = random.new(seed), game = loaded_anyhow(edit rng)
+    var rng = random.new(seed), game = loaded_anyhow(job, edit rng)
     for tick in 0..600 {
       if tick == 0 or rng.chance(0.006) { change_course(edit game, 1, edit rng) }
       game.step()
@@ -49,10 +53,10 @@ test "in open water, one notch never puts the boom over the limit, or a duck und
 
 test "a loop that's pulled tight keeps its whole load, and it's still a raft" {
   set_time_limit(120s)
-  (load, mouth) = (each(1, 3, 10, 20, 30), each(8.0, 14.0))
+  (job, load, mouth) = (each(sound_jobs), each(1, 3, 10, 20, 30), each(8.0, 14.0))
   for seed in 0..4 {
     water = Tide { strength: :neap, eddy_phase: F64(seed) * 1.5, tick: 900 }
-    var game = with_load(water, laid_out(vec(42.0, 23.0), vec(1.0, 0.0), mouth, water), load)
+    var game = with_load(water, laid_out(vec(42.0, 23.0), vec(1.0, 0.0), mouth, water), load, job)
     for hand in Hand.all { game.steer(hand, :east) }
     for _ in 0..160 { game.step() }
     game.steer(:left, :south)
@@ -67,8 +71,8 @@ test "a loop that's pulled tight keeps its whole load, and it's still a raft" {
 }
 
 // Runs out to the first rafts, and changes course four times in about a minute.
-fn slipped_at_one_notch(seed: Int) -> Int {
-  var game = Game.new(:neap, seed), rng = random.new(seed + 1000), slipped = 0
+fn slipped_at_one_notch(seed: Int, job: Job) -> Int {
+  var game = Game.new(:neap, seed, job), rng = random.new(seed + 1000), slipped = 0
   for hand in Hand.all { game.steer(hand, :east) }
   for leg in 0..=4 {
     if leg > 0 { change_course(edit game, 1, edit rng) }
@@ -84,14 +88,15 @@ fn slipped_at_one_notch(seed: Int) -> Int {
 
 test "at most 1 in 100 runs at one notch loses ten ducks, land and all" {
   set_time_limit(240s)
-  expect List.filled_by(100, seed => slipped_at_one_notch(seed)).count(lost => lost >= 10) <= 1
+  job = each(sound_jobs)
+  expect List.filled_by(100, seed => slipped_at_one_notch(seed, job)).count(lost => lost >= 10) <= 1
 }
 
 test "two notches never stretches the boom past 28 m or reads over 10 knots, land and all" {
   set_time_limit(120s)
-  batch = each(0..8)
+  (job, batch) = (each(Job.all), each(0..8))
   for seed in batch * 8..batch * 8 + 8 {
-    var rng = random.new(seed), game = loaded_anyhow(edit rng)
+    var rng = random.new(seed), game = loaded_anyhow(job, edit rng)
     for tick in 0..600 {
       if tick == 0 or rng.chance(0.01) { change_course(edit game, 2, edit rng) }
       game.step()

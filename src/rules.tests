@@ -7,6 +7,7 @@ import ./bay
 import ./game { Game }
 import ./geometry { Vec, distance, vec }
 import ./helm { Command }
+import ./job { Job }
 import ./rig { Hand, laid_out, unloaded }
 import ./staging { measured, order_notches, with_load }
 import ./tide { Strength, Tide }
@@ -62,6 +63,7 @@ fn least_length(a: Vec, b: Vec) -> F64 {
 data Record { slips: Int = 0, slipped: Set<Int> = Set(), longest_stall: Int = 0 }
 
 fn check_tick(before: Game, after: Game, edit record: Record) {
+  limit = if after.job is :worn_boom { 1.5 } else { 2.0 }
   expect (after.rig.tug(:left).position - after.rig.tug(:right).position).length() <= 26.0
   expect measured(after.rig) <= 28.0
   expect Hand.all.all(hand => bay.clearance(after.rig.tug(hand).position) > 1.0)
@@ -87,9 +89,9 @@ fn check_tick(before: Game, after: Game, edit record: Record) {
 
     for link in 0..20 {
       if has_crossed(before, after, index, link) {
-        expect through_water(before, after, link, 0.5).length() > 2.0
+        expect through_water(before, after, link, 0.5).length() > limit
         fraction = crossing_fraction(before, after, index, link)
-        expect through_water(before, after, link, fraction).length() > 2.0
+        expect through_water(before, after, link, fraction).length() > limit
         record.slips += 1
         _ = record.slipped.add(index)
       }
@@ -101,8 +103,8 @@ fn check_tick(before: Game, after: Game, edit record: Record) {
 
 // Every second or so, one tug gets a new order. Half of those head for a duck, by a notch or two,
 // to keep the boom busy.
-fn play_wildly(strength: Strength, seed: Int) -> Record {
-  var game = Game.new(strength, seed), rng = random.new(seed), record = Record {}, stall = 0
+fn play_wildly(strength: Strength, seed: Int, job: Job = :first_spill) -> Record {
+  var game = Game.new(strength, seed, job), rng = random.new(seed), record = Record {}, stall = 0
   while not game.is_over() {
     if rng.chance(0.15) {
       hand = Hand.all[rng.below(2)]
@@ -133,6 +135,13 @@ test "the rules hold on every tick of a wild round, and no tangle jams the tugs"
   record = play_wildly(Strength.all[seed % 3], seed)
   expect record.slips > 20  // Otherwise the round didn't try the rule.
   expect record.longest_stall <= 2
+}
+
+test "they hold on each of the other jobs too" {
+  set_time_limit(240s)
+  (job, seed) = (each(Job.north_wind, Job.worn_boom, Job.night_shift), each(0..3))
+  record = play_wildly(Strength.all[seed], seed, job)
+  expect record.slips > 20 and record.longest_stall <= 2
 }
 
 table Obstacle      | x: F64 | y: F64 {
@@ -169,7 +178,7 @@ fn is_jammed(before: Game, after: Game) -> Bool {
 // Tows 60 ducks at an obstacle for half a minute. Every five seconds each tug picks a new spot near
 // it, on land or not, which drags the pocket across it and crushes the pocket against it. Returns
 // how near a duck came, too.
-fn ram(obstacle: Obstacle, seed: Int) -> (Record, F64) {
+fn ram(obstacle: Obstacle, seed: Int, job: Job = :first_spill) -> (Record, F64) {
   var rng = random.new(seed), record = Record {}, stall = 0, nearest = F64.infinity()
   target = vec(obstacle.x, obstacle.y)
   water = Tide {
@@ -180,7 +189,7 @@ fn ram(obstacle: Obstacle, seed: Int) -> (Record, F64) {
 
   start = vec((target.x + (rng.float() - 0.5) * 40.0).clamp(28.0, 66.0), 22.0)
   rig = laid_out(start, (target - start).normalize_or_zero(), 8.0 + rng.float() * 12.0, water)
-  var game = with_load(water, rig, 60)
+  var game = with_load(water, rig, 60, job)
   for _ in 0..6 {
     notches = 1 + rng.below(3)
     aims = Hand.all.map(_ => target + vec(rng.float() - 0.5, rng.float() - 0.5) * 24.0)
@@ -211,6 +220,12 @@ test "the rules hold when a load is rammed into the quay, the container or the n
 
   // The load has to get there, though the waves keep ducks a little way out of the crevices.
   expect rams.any(((_, nearest)) => nearest < 3.0)
+}
+
+test "they hold when it's rammed in a wind, or with a worn boom" {
+  set_time_limit(120s)
+  (job, obstacle) = (each(Job.north_wind, Job.worn_boom, Job.night_shift), each(Obstacle.all))
+  for seed in 0..3 { expect ram(obstacle, seed, job).0.longest_stall <= 2 }
 }
 
 test "a load that's crushed against the net doesn't jam the tugs" {
