@@ -1,7 +1,9 @@
 // A sitting: one round after another, and the best of them. This module knows nothing about the
 // screen.
+import ./bests { Bests }
 import ./game { Game }
 import ./helm { Command }
+import ./job { Job }
 import ./rig { Hand, has_same_orders, only_one_obeyed }
 import ./tide { Strength }
 
@@ -10,24 +12,36 @@ pub type Phase = briefing | playing | paused | finished
 pub type App {
   pub readonly phase: Phase = :briefing,
   pub readonly game: Game,
-  pub readonly best: Map<Strength, Int> = Map(),  // the most ducks penned on each tide
+  pub readonly bests: Bests = Bests.new(),
   seed: Int,
 }
   // The score is shown when the round is over and no sooner, and it has been recorded by then.
   claim (@phase is :finished) == @game.is_over()
-  claim if @phase is :finished { @best.has(@game.tide.strength) }
+  claim if @phase is :finished { @bests.get(@game.job, @game.tide.strength) is not none }
+
+  // A job can be played only once its stars are earned.
+  claim @bests.has_opened(@game.job)
 
   // Only the end of a round changes a best score.
-  claim every method except [tick] { identical(@best, old @best) }
+  claim every method except [tick] { identical(@bests, old @bests) }
 
 pub fn App.new(seed: Int) -> App {
-  claim result.best.is_empty()
+  claim every job: Job, strength: Strength { result.bests.get(job, strength) is none }
 
   App { game: Game.new(:neap, seed), seed }
 }
 
 pub fn App.choose(edit self, strength: Strength) {
-  if @phase is :briefing { @game = Game.new(strength, @seed) }
+  if @phase is :briefing { @game = Game.new(strength, @seed, @game.job) }
+}
+
+// Chooses the job that's this many places down the list, if there's one there and it's open.
+pub fn App.choose_job(edit self, places: Int) {
+  if @phase is :briefing
+      and Job.all.get(Int(@game.job) + places) is some(job)
+      and @bests.has_opened(job) {
+    @game = Game.new(@game.tide.strength, @seed, job)
+  }
 }
 
 // Moves on from whichever panel is showing.
@@ -45,7 +59,7 @@ pub fn App.pause(edit self) {
 // Goes back to the briefing, with new currents.
 pub fn App.leave_round(edit self) {
   @seed = @seed +% 1
-  @game = Game.new(@game.tide.strength, @seed)
+  @game = Game.new(@game.tide.strength, @seed, @game.job)
   @phase = :briefing
 }
 
@@ -67,15 +81,18 @@ pub fn App.tick(edit self) {
     identical(self, old self)
   }
 
-  // A round that ends can raise the best score on its own tide, and that's all.
-  claim every strength: Strength {
-    if old @phase is :playing and @phase is :finished and strength == old @game.tide.strength {
-      @best.get(strength) == max(
-        (old @best).get(strength) else 0,
+  // A round that ends can raise the best score for its own job and tide, and that's all.
+  claim every job: Job, strength: Strength {
+    if old @phase is :playing
+        and @phase is :finished
+        and job == old @game.job
+        and strength == old @game.tide.strength {
+      @bests.get(job, strength) == max(
+        (old @bests).get(job, strength) else 0,
         @game.flock.ducks.count(duck => duck.fate is :penned),
       )
     } else {
-      @best.get(strength) == (old @best).get(strength)
+      @bests.get(job, strength) == (old @bests).get(job, strength)
     }
   }
 
@@ -83,7 +100,6 @@ pub fn App.tick(edit self) {
   @game.step()
   if @game.is_over() {
     @phase = :finished
-    edit best = @best.get_or_insert(@game.tide.strength, 0)
-    best = max(best, @game.flock.tally().penned)
+    @bests.record(@game.job, @game.tide.strength, @game.score())
   }
 }

@@ -2,6 +2,7 @@
 import math { tau }
 import random
 import ./bay
+import ./bests { Score }
 import ./contact
 import ./drift
 import ./flock { Flock, Motion }
@@ -46,6 +47,8 @@ pub fn Game.is_over(self) -> Bool {
 
   @tide.is_out() or (@flock.in_container == 0 and @flock.tally().afloat == 0)
 }
+
+pub fn Game.score(self) -> Score { Score(@flock.tally().penned) }
 
 pub fn Game.steer(edit self, hand: Hand, command: Command) {
   // An order moves nothing by itself, so every crossing of the boom happens in `step`.

@@ -1,15 +1,15 @@
-// The jobs, and what's different about each.
+// The jobs, in the order that they open, and what's different about each.
 import ./bay
 import ./geometry { Vec, vec }
 import ./sweep { Tenths }
 import ./tide { knot }
 
 // `wind_knots` is how fast the wind carries a duck south, and is negative for north.
-pub table Job | title: Str    | wind_knots: F64 | speed_limit: Tenths {
-  first_spill | "First spill" | 0.0             | 20
-  north_wind  | "North wind"  | 0.2             | 20
-  worn_boom   | "Worn boom"   | 0.0             | 15
-  night_shift | "Night shift" | -0.3            | 20
+pub table Job | title: Str    | stars_needed: Int | wind_knots: F64 | speed_limit: Tenths {
+  first_spill | "First spill" | 0                 | 0.0             | 20
+  north_wind  | "North wind"  | 1                 | 0.2             | 20
+  worn_boom   | "Worn boom"   | 3                 | 0.0             | 15
+  night_shift | "Night shift" | 6                 | -0.3            | 20
 }
 
 // The velocity that the wind adds to a duck that's afloat at this point.

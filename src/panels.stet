@@ -2,6 +2,7 @@
 import extra/term_ui as ui
 import extra/tui { Run, Style }
 import ./app { App }
+import ./bests { Score, stars_for }
 import ./flock { cargo }
 import ./gauges { bright, plain }
 import ./job { Job }
@@ -89,23 +90,28 @@ pub fn pause(job: Job) {
   })
 }
 
-table rating(penned: Int) -> (Str, Str) {
-  0..=19    => ("☆☆☆", "The sea thanks you for the ducks.")
-  20..=59   => ("☆☆☆", "Enough for a bath.")
-  60..=109  => ("★☆☆", "A fair day's towing.")
-  110..=159 => ("★★☆", "The harbor master is impressed.")
-  else      => ("★★★", "All your ducks in a row!")
+fn rating(penned: Score) -> Text {
+  stars = stars_for(penned)
+  "★".repeat(stars) + "☆".repeat(3 - stars)
+}
+
+table remark(penned: Score) -> Str {
+  0..=19    => "The sea thanks you for the ducks."
+  20..=59   => "Enough for a bath."
+  60..=109  => "A fair day's towing."
+  110..=159 => "The harbor master is impressed."
+  else      => "All your ducks in a row!"
 }
 
 pub fn score(app: App) {
   tally = app.game.flock.tally()
-  (stars, remark) = rating(tally.penned)
+  penned = app.game.score()
   strength = app.game.tide.strength
-  best = app.best.get(strength) else panic("a finished round is recorded")
+  best = app.bests.get(app.game.job, strength) else panic("a finished round is recorded")
   panel(if app.game.tide.is_out() { "Low water" } else { "The bay is clear" }, 56, () => {
     beside_duck(() => {
-      ui.styled_text([bright("{stars} ", duck_color), plain(remark)])
-      ui.styled_text([bright("{tally.penned} of {cargo} penned", :green)])
+      ui.styled_text([bright("{rating(penned)} ", duck_color), plain(remark(penned))])
+      ui.styled_text([bright("{penned} of {cargo} penned", :green)])
       ui.text("{tally.at_sea} gone to sea, {tally.afloat} still afloat")
       ui.text("{app.game.slipped.size} slipped under the boom")
       ui.text("Your best on a {strength.name} tide: {best}")

@@ -316,7 +316,8 @@ test "a round ends with its score, which steering keys don't dismiss" {
   expect screen.contains("{tally.penned} of 200 penned")
     and screen.contains("neap tide: {tally.penned}")
   expect screen.contains("{tally.at_sea} gone to sea, {tally.afloat} still afloat")
-  expect player.press("\r").contains("To spill 200") and player.app.best[:neap] == tally.penned
+  expect player.press("\r").contains("To spill 200")
+    and player.app.bests.get(:first_spill, :neap) == tally.penned
 }
 
 // From the briefing, plays a round that reaches low water with this score and one duck afloat.
