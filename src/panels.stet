@@ -2,7 +2,7 @@
 import extra/term_ui as ui
 import extra/tui { Run, Style }
 import ./app { App }
-import ./bests { Score, stars_for }
+import ./bests { Score, most_stars, stars_for }
 import ./flock { cargo }
 import ./gauges { bright, plain }
 import ./job { Job }
@@ -11,11 +11,11 @@ import ./tide { Strength }
 
 const duck_picture = ["    ▄█▀█▄", "▄   ▀██▀ ", "████████▄", "▀██████▀ "]
 
-fn panel(title: Str, width: Size, children: fn()) {
+fn panel(title: Str, width: Size, gap: Size, children: fn()) {
   ui.overlay(:center, width: :fixed(width), () => {
     ui.panel(
       title,
-      gap: 1,
+      gap: gap,
       padding: (2, 0),
       border_style: Style { color: duck_color },
       children: children,
@@ -54,35 +54,66 @@ fn controls(job: Job) {
   })
 }
 
+// This fills all 22 rows between the first gauge and the helms of an 80 by 24 screen.
 pub fn briefing(app: App) {
-  panel("Two Tugs, Many Ducks", 66, () => {
+  panel("Two Tugs, Many Ducks", width: 76, gap: 0, () => {
     beside_duck(
       () => ui.text(
         "A cracked container is spilling {cargo} rubber ducks. Get behind them, and tow them into the harbor before the ebb takes them. Wherever the boom goes over its speed limit, they slip underneath."
       )
     )
+    ui.label("")
+    total = bright("{app.bests.stars()} of {most_stars} stars".pad_end(column_width), duck_color)
+    ui.styled_text([total] + Strength.all.flat_map(strength => tide_choice(strength, app)))
+    for job in Job.all { ui.styled_text(job_choice(job, app)) }
+    ui.label(difference(app.game.job))
+    ui.label("")
     controls(app.game.job)
-    ui.styled_text(Strength.all.flat_map(strength => tide_choice(strength, app)))
+    ui.label("")
     ui.styled_text(
-      key_hint("Enter", "cast off") + key_hint("1 2 3", "choose the tide") + key_hint("q", "quit")
+      key_hint("Enter", "cast off")
+        + key_hint("↑ ↓", "choose the job")
+        + key_hint("1 2 3", "choose the tide")
+        + key_hint("q", "quit")
     )
   })
 }
 
+// The jobs are listed as a table, with a column for each tide.
+const column_width = 17
+
+fn choice(title: Str, is_chosen: Bool) -> List<Run> {
+  text = if is_chosen { "[{title}]" } else { " {title} " }
+  [Run { text, style: Style { reverse: is_chosen } }, plain(" ".repeat(column_width - text.size))]
+}
+
 fn tide_choice(strength: Strength, app: App) -> List<Run> {
-  is_chosen = strength == app.game.tide.strength
-  title = "{Int(strength) + 1} {strength.title}"
-  [
-    Run {
-      text: if is_chosen { "[{title}]" } else { " {title} " },
-      style: Style { reverse: is_chosen },
-    },
-    plain("  "),
-  ]
+  choice("{Int(strength) + 1} {strength.title}", strength == app.game.tide.strength)
+}
+
+fn job_choice(job: Job, app: App) -> List<Run> {
+  title = choice(job.title, job == app.game.job)
+  if not app.bests.has_opened(job) {
+    return title + [plain(" Locked: needs {job.stars_needed.with_noun("star", "stars")}")]
+  }
+
+  title + Strength.all.map(strength => best_score(app.bests.get(job, strength)))
+}
+
+fn best_score(best: Score?) -> Run {
+  penned = best else return plain("   -".pad_end(column_width))
+  bright("{"{penned}".pad_start(4)} {rating(penned)}".pad_end(column_width), duck_color)
+}
+
+table difference(job: Job) -> Str {
+  :first_spill => "A calm day and a sound boom: it's just you and the tide."
+  :north_wind  => "A wind carries the ducks south, everywhere but in the harbor."
+  :worn_boom   => "The boom is worn, and lets ducks under from just over 1.5 knots."
+  :night_shift => "You see only 15 m from each tug, and a wind carries the ducks north."
 }
 
 pub fn pause(job: Job) {
-  panel("Paused", 66, () => {
+  panel("Paused", width: 66, gap: 1, () => {
     controls(job)
     ui.styled_text(
       key_hint("Enter", "carry on") + key_hint("r", "start again") + key_hint("q", "quit")
@@ -108,15 +139,20 @@ pub fn score(app: App) {
   penned = app.game.score()
   strength = app.game.tide.strength
   best = app.bests.get(app.game.job, strength) else panic("a finished round is recorded")
-  panel(if app.game.tide.is_out() { "Low water" } else { "The bay is clear" }, 56, () => {
-    beside_duck(() => {
-      ui.styled_text([bright("{rating(penned)} ", duck_color), plain(remark(penned))])
-      ui.styled_text([bright("{penned} of {cargo} penned", :green)])
-      ui.text("{tally.at_sea} gone to sea, {tally.afloat} still afloat")
-      ui.text("{app.game.slipped.size} slipped under the boom")
-      ui.text("Your best on a {strength.name} tide: {best}")
-    })
+  panel(
+    if app.game.tide.is_out() { "Low water" } else { "The bay is clear" },
+    width: 56,
+    gap: 1,
+    () => {
+      beside_duck(() => {
+        ui.styled_text([bright("{rating(penned)} ", duck_color), plain(remark(penned))])
+        ui.styled_text([bright("{penned} of {cargo} penned", :green)])
+        ui.text("{tally.at_sea} gone to sea, {tally.afloat} still afloat")
+        ui.text("{app.game.slipped.size} slipped under the boom")
+        ui.text("Your best on a {strength.name} tide: {best}")
+      })
 
-    ui.styled_text(key_hint("Enter", "next tide") + key_hint("q", "quit"))
-  })
+      ui.styled_text(key_hint("Enter", "next tide") + key_hint("q", "quit"))
+    },
+  )
 }

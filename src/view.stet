@@ -84,8 +84,13 @@ fn press(edit app: App, key: Key) {
     has_same_orders(app.game.rig, old app.game.rig)
   }
 
-  if order_for(key) is some((hand, command)) { return app.steer(hand, command) }
+  if app.phase is :playing and order_for(key) is some((hand, command)) {
+    return app.steer(hand, command)
+  }
+
   match (app.phase, key) {
+    (:briefing, :up | :char('w')) => app.choose_job(-1)
+    (:briefing, :down | :char('s')) => app.choose_job(1)
     (:playing, :char(' ')) => for hand in Hand.all { app.steer(hand, :stop) }
     // q is beside the left hand's keys, so one slip of a finger mustn't end the round.
     (:playing, :char('p') | :char('q') | :escape) => app.pause()

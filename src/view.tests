@@ -8,9 +8,9 @@ import ./rig { Rig, laid_out, link_count }
 import ./staging { order_notches, settled }
 import ./tide { Tide }
 
-type Player { app: App, session: ui.Session }
+pub type Player { pub app: App, session: ui.Session }
 
-fn Player.arriving(size: (Int, Int) = (80, 24)) -> Player {
+pub fn Player.arriving(size: (Int, Int) = (80, 24)) -> Player {
   Player { app: App.new(1), session: ui.Session.new(size) }
 }
 
@@ -21,12 +21,12 @@ fn Player.new(size: (Int, Int) = (80, 24)) -> Player {
   player
 }
 
-fn Player.screen(edit self) -> Text {
+pub fn Player.screen(edit self) -> Text {
   @session.render((edit provider) => with ui.View = edit provider { show(edit @app) }).text()
 }
 
 // Lets time pass a tick at a time, and returns the last screen.
-fn Player.wait(edit self, time: Duration) -> Text {
+pub fn Player.wait(edit self, time: Duration) -> Text {
   var screen = @screen()
   for _ in 0..time.ms() / tick.ms() {
     @session.advance(tick)
@@ -36,7 +36,7 @@ fn Player.wait(edit self, time: Duration) -> Text {
   screen
 }
 
-fn Player.press(edit self, keys: Str) -> Text {
+pub fn Player.press(edit self, keys: Str) -> Text {
   @session.send_keys(keys)
   @screen()
 }
@@ -270,6 +270,11 @@ test "a terminal of any size can be drawn on" {
 
 fn is_same(a: Game, b: Game) -> Bool { (a.tide, a.rig, a.flock) == (b.tide, b.rig, b.flock) }
 
+// The words inside a panel, on one line.
+fn unwrapped(screen: Str) -> Text {
+  screen.lines().filter_map(line => line.split_text("│").get(1)?.trim()).join(" ")
+}
+
 test "the briefing explains the keys, and the round waits for Enter" {
   var player = Player.arriving()
   _ = player.press("dl3")
@@ -277,7 +282,7 @@ test "the briefing explains the keys, and the round waits for Enter" {
   expect ["w a s d", "i j k l", "slip underneath", "[3 Spring tide]", "cast off", "3:00"].all(
     words => screen.contains(words)
   )
-  expect screen.contains("open water, with the boom trailing behind.")
+  expect unwrapped(screen).contains("open water, with the boom trailing behind.")
   expect screen.contains("Two is safe") and screen.contains("Ease off to turn")
   expect not player.press("\r1").contains("cast off")
   expect is_same(player.app.game, Game.new(:spring, 1))
@@ -321,7 +326,7 @@ test "a round ends with its score, which steering keys don't dismiss" {
 }
 
 // From the briefing, plays a round that reaches low water with this score and one duck afloat.
-fn Player.finish(edit self, tide_key: Str, penned: Size) -> Text {
+pub fn Player.finish(edit self, tide_key: Str, penned: Size) -> Text {
   _ = @press("{tide_key}\r")
   skip_to(edit @app, 3599, settled(penned, 199 - penned, 1))
   @wait(tick)

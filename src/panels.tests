@@ -1,0 +1,77 @@
+// What the briefing and the score say about the jobs, as a player finishes rounds.
+import ./view { Player }
+
+const up = "\x1b[A"
+const down = "\x1b[B"
+
+// The words in a panel from `start` to the end of its line, with one space between them.
+pub fn row(screen: Str, start: Str) -> Text {
+  rest = screen.cut_text(start).1 else panic("there's no {start} in\n{screen}")
+  "{start}{rest.cut_text("│").0}".words().list().join(" ")
+}
+
+test "a new player has no stars, and can play only First spill" {
+  var player = Player.arriving()
+  screen = player.screen()
+  expect row(screen, " 0 of") == "0 of 36 stars [1 Neap tide] 2 Mean tide 3 Spring tide"
+  expect row(screen, "[First spill]") == "[First spill] - - -"
+  expect row(screen, "North wind") == "North wind Locked: needs 1 star"
+  expect row(screen, "Worn boom") == "Worn boom Locked: needs 3 stars"
+  expect row(screen, "Night shift") == "Night shift Locked: needs 6 stars"
+  _ = player.press("{down}s\r")
+  expect player.app.phase is :playing and player.app.game.job is :first_spill
+}
+
+// A player at the briefing who has opened every job, and has First spill chosen.
+fn veteran() -> Player {
+  var player = Player.arriving()
+  for (tide_key, penned) in [("1", 160), ("3", 7), ("2", 199)] {
+    _ = player.finish(tide_key, Size(penned))
+    _ = player.press("\rwww")
+  }
+
+  player
+}
+
+test "an open job shows its bests and their stars, each under its tide" {
+  var player = veteran()
+  _ = player.press("s")
+  _ = player.finish("2", 110)
+  screen = player.press("\r")
+  expect screen.contains("8 of 36 stars     1 Neap tide     [2 Mean tide]     3 Spring tide")
+  expect screen.contains(" First spill      160 ★★★          199 ★★★            7 ☆☆☆")
+  expect screen.contains("[North wind]        -              110 ★★☆            -")
+}
+
+test "Up and Down, or w and s, choose the job, and a sentence says what's different" {
+  (back, forth) = each((up, down), ("w", "s"), ("W", "S"))
+  var player = veteran()
+  for (keys, title, sentence) in [
+    (back, "[First spill]", "A calm day"),
+    (forth, "[North wind]", "A wind carries the ducks south"),
+    ("ikadjl", "[North wind]", "A wind carries the ducks south"),
+    (forth, "[Worn boom]", "1.5 knots"),
+    (forth, "[Night shift]", "only 15 m from each tug, and a wind carries the ducks north."),
+    (forth, "[Night shift]", "only 15 m"),
+    (back, "[Worn boom]", "1.5 knots"),
+  ] {
+    screen = player.press(keys)
+    expect screen.contains(title) and screen.contains(sentence) and screen.count("[") == 2
+
+    // It all fits.
+    expect not screen.contains("…") and screen.contains("q quit")
+    expect screen.lines()[0].contains("3:00") and screen.lines()[23].starts_with("L wasd")
+  }
+}
+
+test "Worn boom has its own limit and advice, and First spill then has the usual ones again" {
+  var player = veteran()
+  for (keys, advice, limit) in [("ss", "One is safe", "1.5"), ("ww", "Two is safe", "2.0")] {
+    expect player.press(keys).contains(advice)
+    _ = player.press("\r")
+    expect player.wait(1s).contains("Limit {limit} kn")
+    paused = player.press("p")
+    expect paused.contains(advice) and paused.count("is safe") == 1
+    _ = player.press("r")
+  }
+}
