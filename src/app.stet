@@ -13,6 +13,7 @@ pub type App {
   pub readonly phase: Phase = :briefing,
   pub readonly game: Game,
   pub readonly bests: Bests = Bests.new(),
+  earlier_bests: Bests = Bests.new(),  // without the round whose score is showing
   seed: Int,
 }
   // The score is shown when the round is over and no sooner, and it has been recorded by then.
@@ -48,7 +49,7 @@ pub fn App.choose_job(edit self, places: Int) {
 pub fn App.proceed(edit self) {
   match @phase {
     :briefing | :paused | :playing => @phase = :playing
-    :finished => @leave_round()
+    :finished => @return_to_briefing(@opened_jobs().first() else @game.job)
   }
 }
 
@@ -56,10 +57,14 @@ pub fn App.pause(edit self) {
   if @phase is :playing { @phase = :paused }
 }
 
-// Goes back to the briefing, with new currents.
-pub fn App.leave_round(edit self) {
+pub fn App.leave_round(edit self) { @return_to_briefing(@game.job) }
+
+// The next round has the same tide, with new currents.
+fn App.return_to_briefing(edit self, job: Job) {
+  proved require @bests.has_opened(job)
+
   @seed = @seed +% 1
-  @game = Game.new(@game.tide.strength, @seed, @game.job)
+  @game = Game.new(@game.tide.strength, @seed, job)
   @phase = :briefing
 }
 
@@ -100,6 +105,17 @@ pub fn App.tick(edit self) {
   @game.step()
   if @game.is_over() {
     @phase = :finished
+    @earlier_bests = @bests
     @bests.record(@game.job, @game.tide.strength, @game.score())
   }
+}
+
+// Whether the finished round's score is the first for its job and tide, or the highest.
+pub fn App.is_new_best(self) -> Bool {
+  @earlier_bests.is_beaten_by(@game.job, @game.tide.strength, @game.score())
+}
+
+// The jobs that the finished round opened.
+pub fn App.opened_jobs(self) -> List<Job> {
+  Job.all.filter(job => @bests.has_opened(job) and not @earlier_bests.has_opened(job))
 }

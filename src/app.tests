@@ -54,7 +54,6 @@ test "only open jobs can be chosen, and the choice stops at each end" {
 test "a round keeps its job, and its score counts only for that job" {
   var app = App.new(1)
   app.play(60)
-  app.choose_job(1)
   app.proceed()
   app.choose_job(-1)
   app.leave_round()

@@ -141,18 +141,23 @@ pub fn score(app: App) {
   best = app.bests.get(app.game.job, strength) else panic("a finished round is recorded")
   panel(
     if app.game.tide.is_out() { "Low water" } else { "The bay is clear" },
-    width: 56,
+    width: 60,
     gap: 1,
     () => {
       beside_duck(() => {
+        ui.label("{app.game.job.title}, {strength.name} tide", style: Style { bold: true })
         ui.styled_text([bright("{rating(penned)} ", duck_color), plain(remark(penned))])
         ui.styled_text([bright("{penned} of {cargo} penned", :green)])
         ui.text("{tally.at_sea} gone to sea, {tally.afloat} still afloat")
         ui.text("{app.game.slipped.size} slipped under the boom")
-        ui.text("Your best on a {strength.name} tide: {best}")
+        ui.styled_text([
+          plain("Your best on a {strength.name} tide: {best}  "),
+          bright(if app.is_new_best() { "New best" } else { "" }, duck_color),
+        ])
+        for job in app.opened_jobs() { ui.styled_text([bright("{job.title} has opened", :cyan)]) }
       })
 
-      ui.styled_text(key_hint("Enter", "next tide") + key_hint("q", "quit"))
+      ui.styled_text(key_hint("Enter", "carry on") + key_hint("q", "quit"))
     },
   )
 }

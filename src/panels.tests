@@ -22,6 +22,50 @@ test "a new player has no stars, and can play only First spill" {
   expect player.app.phase is :playing and player.app.game.job is :first_spill
 }
 
+test "a first or higher score is a new best, and a job is announced only as it opens" {
+  var player = Player.arriving()
+  for (penned, stars, is_new_best, opens) in [
+    (59, 0, true, false),
+    (60, 1, true, true),
+    (60, 1, false, false),
+    (110, 2, true, false),
+    (109, 2, false, false),
+  ] {
+    score = player.finish("1", Size(penned))
+    expect score.contains("First spill, neap tide") and score.contains("Enter carry on")
+    expect score.contains("New best") == is_new_best
+    expect score.contains("North wind has opened") == opens and score.count("opened") <= 1
+    briefing = player.press("\r")
+    expect briefing.contains(" {stars} of 36 stars")
+    expect briefing.contains(if opens { "[North wind]" } else { "[First spill]" })
+    _ = player.press(up)
+  }
+}
+
+test "even no ducks is a new best the first time" {
+  var player = Player.arriving()
+  expect player.finish("1", 0).contains("New best")
+  expect row(player.press("\r"), "[First spill]") == "[First spill] 0 ☆☆☆ - -"
+  expect not player.finish("1", 0).contains("New best")
+}
+
+test "a round can open two jobs, and Enter chooses the first of them on the same tide" {
+  var player = Player.arriving()
+  score = player.finish("2", 160)
+  expect score.contains("North wind has opened") and score.contains("Worn boom has opened")
+  expect not score.contains("Night shift") and not score.contains("…")
+  briefing = player.press("\r")
+  expect briefing.contains("[North wind]") and briefing.contains("[2 Mean tide]")
+  expect player.press(down + down).contains("[Worn boom]")
+
+  // A round that opens nothing leads back to its own job.
+  expect player.finish("3", 159).contains("Worn boom, spring tide")
+  again = player.press("\r")
+  expect again.contains("[Worn boom]") and again.contains("[3 Spring tide]")
+  expect player.finish("3", 160).contains("Night shift has opened")
+  expect player.press("\r").contains("[Night shift]")
+}
+
 // A player at the briefing who has opened every job, and has First spill chosen.
 fn veteran() -> Player {
   var player = Player.arriving()

@@ -372,8 +372,8 @@ test "each tide keeps its own best score, through worse rounds and abandoned one
   ] {
     expect player.finish(key, Size(penned)).contains("Your best on a {best}")
 
-    // Enter starts the same tide again, which would have scored 199.
-    _ = player.press("\r\r")
+    // This starts First spill on the same tide again, which would have scored 199.
+    _ = player.press("\rww\r")
     skip_to(edit player.app, 3000, settled(199, 0, 1))
     _ = player.wait(tick)
     _ = player.press("pr")
