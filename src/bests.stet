@@ -1,4 +1,5 @@
 // The best score for each job and tide, and the stars and the jobs that they earn.
+import bytes { Bytes }
 import ./flock { cargo }
 import ./job { Job }
 import ./tide { Strength }
@@ -16,6 +17,8 @@ pub table stars_for(penned: Score) -> Stars {
 }
 
 pub type Bests { scores: Map<(Job, Strength), Score> }
+
+pub Bests is Bytes { is_saved = true }
 
 pub fn Bests.new() -> Bests { Bests { scores: Map() } }
 
