@@ -13,6 +13,7 @@ pub type App {
   pub readonly phase: Phase = :briefing,
   pub readonly game: Game,
   pub readonly bests: Bests = Bests.new(),
+  pub readonly has_logbook_trouble: Bool = false,
   earlier_bests: Bests = Bests.new(),  // without the round whose score is showing
   seed: Int,
 }
@@ -23,13 +24,22 @@ pub type App {
   // A job can be played only once its stars are earned.
   claim @bests.has_opened(@game.job)
 
-  // Only the end of a round changes a best score.
-  claim every method except [tick] { identical(@bests, old @bests) }
+  // Only the end of a round, or the logbook, changes a best score.
+  claim every method except [tick, catch_up] { identical(@bests, old @bests) }
 
 pub fn App.new(seed: Int) -> App {
   claim every job: Job, strength: Strength { result.bests.get(job, strength) is none }
 
   App { game: Game.new(:neap, seed), seed }
+}
+
+// Takes in the bests that a load or a save found in the logbook, which are none if it failed. They
+// came before the round that was just saved, so that round is judged against them too.
+pub fn App.catch_up(edit self, found: Bests?) {
+  @has_logbook_trouble = found is none
+  saved = found else return
+  @bests.merge(saved)
+  @earlier_bests.merge(saved)
 }
 
 pub fn App.choose(edit self, strength: Strength) {

@@ -181,8 +181,8 @@ test "the same skipper averages under 110 on each of the other jobs" {
   expect average(seed => penned_by_towing(:neap, seed, job, Plan {})) < 110.0
 }
 
-fn penned_by_idling(seed: Int, job: Job) -> Int {
-  var game = Game.new(:neap, seed, job)
+pub fn penned_by_idling(strength: Strength, seed: Int, job: Job) -> Int {
+  var game = Game.new(strength, seed, job)
   while not game.is_over() { game.step() }
   game.flock.tally().penned
 }
@@ -197,5 +197,5 @@ test "a skipper who suits the job averages 110 or more, and beats racing and doi
   suited = average(seed => penned_by_towing(:neap, seed, job, plan))
   expect suited >= 110.0
   expect average(seed => penned_by_towing(:neap, seed, job, Plan { ..plan, notches: 3 })) < suited
-  expect average(seed => penned_by_idling(seed, job)) < suited
+  expect average(seed => penned_by_idling(:neap, seed, job)) < suited
 }

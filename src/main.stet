@@ -4,26 +4,35 @@
 import cli
 import io
 import screen_io { ScreenIo }
+import settings
 import terminal
 import extra/term_ui as ui
 import ./app { App }
+import ./logbook
 import ./view
 
 // Steer two tugs and the boom between them, to gather rubber ducks before the ebb takes them.
 data Options {
-  seed: Int?,  // start with the same currents each time
+  seed: Int?,          // start with the same currents each time
+  logbook: cli.File?,  // keep the best scores here, and not in ~/.two-tugs-logbook
 }
 
-Options is cli.Cli { seed as "--seed N" }
+Options is cli.Cli { seed as "--seed N", logbook as "--logbook PATH" }
 
 // How long the program has to finish after a signal such as SIGTERM.
 const time_to_stop = 5s
 
+// Returns none if there's nowhere to put the logbook.
+fn find_logbook(options: Options) -> Path? {
+  if options.logbook is some(file) { return file.path() }
+  settings.path("HOME/.two-tugs-logbook") catch _ { none }
+}
+
 // Takes over the terminal, runs the view until it ends, and then puts the terminal back.
-fn run_on_screen(edit app: App) -> ui.Ending {
+fn run_on_screen(edit app: App, logbook_path: Path?) -> ui.Ending {
   (ending, received) = terminal.full_screen(time_to_stop, screen => with ScreenIo = screen.io() {
     ui.run(edit app, (edit draft, edit provider) => with ui.View = edit provider {
-      view.show(edit draft)
+      view.show(edit draft, logbook_path)
     })
   })
 
@@ -35,7 +44,9 @@ fn run_on_screen(edit app: App) -> ui.Ending {
 fn main() -> u8 {
   options = cli.read<Options>("tugs") catch e { return cli.report(e) }
   var app = App.new(options.seed else Random.below(1_000_000))
-  ending = run_on_screen(edit app) catch e {
+  logbook_path = find_logbook(options)
+  app.catch_up(logbook.load(logbook_path))
+  ending = run_on_screen(edit app, logbook_path) catch e {
     return io.report(1, "tugs: can't use the terminal: {e}")
   }
 

@@ -1,10 +1,12 @@
 // These tests run the real main on a fake terminal. Time is simulated, so waiting takes no time.
 import sockets { FakeSignals }
-import system { FakeEnv, FakeLog, FakeStdin, FakeStdout }
+import system { FakeDisk, FakeEnv, FakeLog, FakeStdin, FakeStdout }
 import unix { FakeTerminal }
 import extra/tui
+import ./bests { bests_of }
 
 with Env = FakeEnv.new(),
+  Fs, Disk, FileInfo, FileControl = FakeDisk.new(),
   Log = FakeLog.new(),
   Signals = FakeSignals.new(),
   Stdin = FakeStdin { input: [], stays_open: true },
@@ -52,7 +54,9 @@ fn paused_screen(seed: Int) -> Text {
   app.proceed()
   for _ in 0..40 { app.tick() }
   app.pause()
-  session.render((edit provider) => with ui.View = edit provider { view.show(edit app) }).text()
+  session
+    .render((edit provider) => with ui.View = edit provider { view.show(edit app, none) })
+    .text()
 }
 
 test "--seed chooses the round" {
@@ -69,4 +73,22 @@ test "--seed chooses the round" {
 test "a seed that isn't a number is refused" {
   Env.arguments = ["--seed", "seven"]
   expect main() == 2 and not Terminal.has_set_mode
+}
+
+const warning = "Scores aren't being saved"
+
+test "the logbook is in the home folder, unless --logbook names another" {
+  run_as_written()
+  io.make_folders("/home/pat")
+  expect logbook.save("/home/pat/.two-tugs-logbook", bests_of([(:first_spill, :neap, 60)]))
+    is not none
+  expect logbook.save("other", bests_of([(:first_spill, :neap, 110)])) is not none
+  (has_home, names_other) = (each(true, false), each(true, false))
+  if has_home { Env.vars["HOME"] = "/home/pat" }
+  if names_other { Env.arguments = ["--logbook", "other"] }
+  Stdin.after(1s, "q")
+  expect main() == 0
+  stars = if names_other { 2 } else if has_home { 1 } else { 0 }
+  expect last_screen().contains(" {stars} of 36 stars")
+  expect last_screen().contains(warning) == (stars == 0)
 }

@@ -54,6 +54,8 @@ fn controls(job: Job) {
   })
 }
 
+fn warn_of_logbook() { ui.styled_text([bright("Scores aren't being saved", :red)]) }
+
 // This fills all 22 rows between the first gauge and the helms of an 80 by 24 screen.
 pub fn briefing(app: App) {
   panel("Two Tugs, Many Ducks", width: 76, gap: 0, () => {
@@ -67,7 +69,7 @@ pub fn briefing(app: App) {
     ui.styled_text([total] + Strength.all.flat_map(strength => tide_choice(strength, app)))
     for job in Job.all { ui.styled_text(job_choice(job, app)) }
     ui.label(difference(app.game.job))
-    ui.label("")
+    if app.has_logbook_trouble { warn_of_logbook() } else { ui.label("") }
     controls(app.game.job)
     ui.label("")
     ui.styled_text(
@@ -157,6 +159,7 @@ pub fn score(app: App) {
         for job in app.opened_jobs() { ui.styled_text([bright("{job.title} has opened", :cyan)]) }
       })
 
+      if app.has_logbook_trouble { warn_of_logbook() }
       ui.styled_text(key_hint("Enter", "carry on") + key_hint("q", "quit"))
     },
   )

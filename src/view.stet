@@ -6,6 +6,7 @@ import ./game { Game }
 import ./gauges
 import ./helm { Command }
 import ./light { Light }
+import ./logbook
 import ./panels
 import ./picture { Picture }
 import ./rig { Hand, has_same_orders }
@@ -30,7 +31,7 @@ table order_for(key: Key) -> (Hand, Command)? {
 }
 
 // This runs again after every key or timer, so change the state only inside a handler.
-pub fn show(edit app: App) {
+pub fn show(edit app: App, logbook_path: Path?) {
   ui.intercept_keys(event => {
     match event {
       :key(key, :plain | :shift) => press(edit app, ignoring_case(key))
@@ -41,7 +42,7 @@ pub fn show(edit app: App) {
     true
   })
 
-  if app.phase is :playing and ui.every("tick", tick) { app.tick() }
+  if app.phase is :playing and ui.every("tick", tick) { play_tick(edit app, logbook_path) }
   show_round(app.game)
   match app.phase {
     :briefing => panels.briefing(app)
@@ -49,6 +50,12 @@ pub fn show(edit app: App) {
     :paused => panels.pause(app.game.job)
     :finished => panels.score(app)
   }
+}
+
+// A round is saved in the tick that ends it, before its score is drawn or a key is read.
+fn play_tick(edit app: App, logbook_path: Path?) {
+  app.tick()
+  if app.phase is :finished { app.catch_up(logbook.save(logbook_path, app.bests)) }
 }
 
 fn show_round(game: Game) {

@@ -8,10 +8,17 @@ import ./rig { Rig, laid_out, link_count }
 import ./staging { order_notches, settled }
 import ./tide { Tide }
 
-pub type Player { pub app: App, session: ui.Session }
+pub type Player { pub app: App, session: ui.Session, logbook_path: Path? = none }
 
 pub fn Player.arriving(size: (Int, Int) = (80, 24)) -> Player {
   Player { app: App.new(1), session: ui.Session.new(size) }
+}
+
+// A player who starts the game with this logbook.
+pub fn Player.opening(logbook_path: Path?) -> Player {
+  var player = Player { ..Player.arriving(), logbook_path }
+  player.app.catch_up(logbook.load(logbook_path))
+  player
 }
 
 // A player whose round has just begun.
@@ -22,7 +29,9 @@ fn Player.new(size: (Int, Int) = (80, 24)) -> Player {
 }
 
 pub fn Player.screen(edit self) -> Text {
-  @session.render((edit provider) => with ui.View = edit provider { show(edit @app) }).text()
+  @session
+    .render((edit provider) => with ui.View = edit provider { show(edit @app, @logbook_path) })
+    .text()
 }
 
 // Lets time pass a tick at a time, and returns the last screen.

@@ -22,6 +22,7 @@ fn main() {
     output: :terminal,
     rows: 24,
     columns: 80,
+    settings: [exec.EnvVar { name: "HOME", value: "." }],  // so it has a logbook of its own
     input_permit: exec.any_input(),
   }
 
@@ -30,6 +31,12 @@ fn main() {
   terminal = Exec.stream(child, :input) else panic("it has no terminal")
   var screen = tui.Pane.new(80, 24, 0)
   wait_for(terminal, edit screen, "Two Tugs, Many Ducks")
+  wait_for(terminal, edit screen, "q quit")
+  briefing = screen.frame(0).text()
+  if not briefing.contains(" 0 of 36 stars") or briefing.contains("aren't being saved") {
+    panic("it didn't start a new player, but showed {briefing}")
+  }
+
   terminal.add("\rdddlll".bytes)
   wait_for(terminal, edit screen, "TOO FAST")
   wait_for(terminal, edit screen, "Afloat 25")

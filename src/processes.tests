@@ -1,0 +1,40 @@
+// This runs the real main as several processes on one simulated disk.
+import extra/tui
+import server/scenarios { HostProcess, becomes_true, start_command, wait }
+import ./game { penned_by_idling }
+import ./main
+import ./panels { row }
+import ./tide { Strength }
+
+fn screen(game: HostProcess) -> Text {
+  var terminal = tui.Pane.new(80, 24, 0)
+  _ = terminal.push(game.terminal_output().bytes)
+  terminal.frame(0).text()
+}
+
+fn start_game() -> HostProcess {
+  game = start_command("--seed 1 --logbook logbook", has_terminal: true)
+  expect becomes_true(1s, () => screen(game).contains("cast off"))
+  game
+}
+
+test "two games that finish together, and are killed at the score, are both saved" with scenarios {
+  set_time_limit(240s)
+  scenarios.run(main.main, autostart: false, () => {
+    games = [start_game(), start_game()]
+    for game in games { game.resize(10, 4) }  // A small screen is quicker to draw.
+    games[0].type_text("1\r")
+    games[1].type_text("2\r")
+    wait(181s)
+    for game in games {
+      game.resize(80, 24)
+      expect becomes_true(1s, () => screen(game).contains("New best"))
+      expect not screen(game).contains("aren't being saved")
+      game.signal(:kill)
+    }
+
+    bests =
+      [Strength.neap, Strength.mean].map(strength => penned_by_idling(strength, 1, :first_spill))
+    expect row(screen(start_game()), "[First") == "[First spill] {bests[0]} ☆☆☆ {bests[1]} ☆☆☆ -"
+  })
+}
