@@ -28,9 +28,16 @@ fn decode(contents: [u8]) -> Bests? {
   bytes.try_decode<Bests>(rest[4..])
 }
 
+// Returns the path if it names a plain file, or nothing yet. Reading a pipe or a terminal would
+// wait for good.
+fn plain_file(path: Path?) -> Path? {
+  stat = io.stat(try path) catch _ { return none }
+  if stat is some(found) and found.kind is not :file { none } else { path }
+}
+
 // Returns the saved bests, or none if there's trouble. A missing logbook means a new player.
 pub fn load(path: Path?) -> Bests? {
-  contents = io.read(try path, max_bytes) catch e {
+  contents = io.read(try plain_file(path), max_bytes) catch e {
     return if e.reason is :missing { Bests.new() } else { none }
   }
 
@@ -39,7 +46,7 @@ pub fn load(path: Path?) -> Bests? {
 
 // Adds these bests to the saved ones. Returns the ones that it found there, or none if it failed.
 pub fn save(path: Path?, bests: Bests) -> Bests? {
-  file = try path
+  file = try plain_file(path)
   var found = Bests.new()
 
   // As cleanup, it finishes even if the terminal is closed just then.
