@@ -1,6 +1,6 @@
 // A sitting: one round after another, and the best of them. This module knows nothing about the
 // screen.
-import ./bests { Bests }
+import ./bests { Bests, has_earned, is_merger, keeps, stays_open }
 import ./game { Game }
 import ./helm { Command }
 import ./job { Job }
@@ -22,7 +22,10 @@ pub type App {
   claim if @phase is :finished { @bests.get(@game.job, @game.tide.strength) is not none }
 
   // A job can be played only once its stars are earned.
-  claim @bests.has_opened(@game.job)
+  claim has_earned(@bests, @game.job)
+
+  // No best is ever lost or lowered.
+  claim every method { keeps(@bests, old @bests) }
 
   // Only the end of a round, or the logbook, changes a best score.
   claim every method except [tick, catch_up] { identical(@bests, old @bests) }
@@ -36,10 +39,17 @@ pub fn App.new(seed: Int) -> App {
 // Takes in the bests that a load or a save found in the logbook, which are none if it failed. They
 // came before the round that was just saved, so that round is judged against them too.
 pub fn App.catch_up(edit self, found: Bests?) {
+  claim if found is some(saved) {
+    is_merger(@bests, old @bests, saved)
+  } else {
+    identical(@bests, old @bests)
+  }
+
   @has_logbook_trouble = found is none
   saved = found else return
   @bests.merge(saved)
   @earlier_bests.merge(saved)
+  proof stays_open(@bests, old @bests, @game.job)
 }
 
 pub fn App.choose(edit self, strength: Strength) {
@@ -71,7 +81,7 @@ pub fn App.leave_round(edit self) { @return_to_briefing(@game.job) }
 
 // The next round has the same tide, with new currents.
 fn App.return_to_briefing(edit self, job: Job) {
-  proved require @bests.has_opened(job)
+  proved require has_earned(@bests, job)
 
   @seed = @seed +% 1
   @game = Game.new(@game.tide.strength, @seed, job)
@@ -117,6 +127,7 @@ pub fn App.tick(edit self) {
     @phase = :finished
     @earlier_bests = @bests
     @bests.record(@game.job, @game.tide.strength, @game.score())
+    proof stays_open(@bests, old @bests, @game.job)
   }
 }
 

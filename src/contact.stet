@@ -39,6 +39,7 @@ pub fn settle(
 ) -> Outcome {
   require wishes.size == ducks.size
   claim identical(result.sweep, Sweep.between(rig, result.rig, water, limit))
+  claim result.sweep.limit == limit
   claim obeys(result.sweep, ducks, result.motions)
   claim has_same_orders(result.rig, rig)  // even if the tick is refused
   claim never_whips(rig, result.rig, result.sweep)
@@ -82,6 +83,7 @@ fn try_tick(
   require wishes.size == ducks.size
   claim if succeeds {
     identical(result.sweep, Sweep.between(rig, result.rig, water, limit))
+      and result.sweep.limit == limit
       and obeys(result.sweep, ducks, result.motions)
       and has_same_orders(result.rig, rig)
   }

@@ -48,7 +48,11 @@ pub fn Game.is_over(self) -> Bool {
   @tide.is_out() or (@flock.in_container == 0 and @flock.tally().afloat == 0)
 }
 
-pub fn Game.score(self) -> Score { Score(@flock.tally().penned) }
+pub fn Game.score(self) -> Score {
+  claim result == @flock.ducks.count(duck => duck.fate is :penned)
+
+  Score(@flock.tally().penned)
+}
 
 pub fn Game.steer(edit self, hand: Hand, command: Command) {
   // An order moves nothing by itself, so every crossing of the boom happens in `step`.

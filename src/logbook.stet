@@ -2,7 +2,7 @@
 import bytes
 import crc
 import io
-import ./bests { Bests }
+import ./bests { Bests, is_merger, keeps }
 
 // A logbook is this heading, a checksum of the rest, and the bests. The checksum keeps damage from
 // passing for other scores.
@@ -16,16 +16,58 @@ const turn_wait = 3s
 
 type NotALogbook {}
 
+// Whether these are the bytes of a logbook with these bests.
+spec fn records(contents: [u8], bests: Bests) -> Bool {
+  contents.strip_prefix(heading) is some(rest)
+    and rest.size >= 4
+    and rest.le32(0) == crc.crc32_of(0, rest[4..])
+    and bytes.spells(rest[4..], bests)
+}
+
 fn encode(bests: Bests) -> List<u8> {
+  claim records(result, bests)
+
   body = bytes.encode(bests)
-  concat([heading, crc.crc32(0, body).le_bytes(), body])
+  var contents = copy heading.bytes
+  contents.put_le32(crc.crc32(0, body))
+  contents.extend(body)
+  prove contents.strip_prefix(heading) is some(rest) and rest[4..] == body
+  contents
 }
 
 fn decode(contents: [u8]) -> Bests? {
+  claim every bests: Bests {
+    if records(contents, bests) { identical(result, bests) }
+  }
+
+  proof maps_go_by_entries()
   rest = try contents.strip_prefix(heading)
   checksum = try rest.le32(0)
   if checksum != crc.crc32(0, rest[4..]) { return none }
   bytes.try_decode<Bests>(rest[4..])
+}
+
+data Amendment { found: Bests, contents: List<u8> }
+
+// Works out what a save writes, from what the file holds, which is none if it's missing.
+fn amend(contents: [u8]?, bests: Bests) -> Amendment {
+  // Nothing is written over a file that doesn't read as a logbook.
+  claim fails == (contents is some(saved) and decode(saved) is none)
+
+  // What's written has the higher score for every job and tide, so no saved best is lost or
+  // lowered.
+  claim every was: Bests {
+    if contents is some(saved) and records(saved, was) {
+      succeeds and any now: Bests {
+        records(result.contents, now) and is_merger(now, was, bests) and keeps(now, was)
+      }
+    }
+  }
+
+  found = if contents is some(saved) { decode(saved) else fail NotALogbook {} } else { Bests.new() }
+  var merged = copy found
+  merged.merge(bests)
+  Amendment { found, contents: encode(merged) }
 }
 
 // Returns the path if it names a plain file, or nothing yet. Reading a pipe or a terminal would
@@ -51,15 +93,9 @@ pub fn save(path: Path?, bests: Bests) -> Bests? {
 
   // As cleanup, it finishes even if the terminal is closed just then.
   as_cleanup(() => io.update(file, max_bytes, turn_wait, contents => {
-    found = if contents is some(saved) {
-      decode(saved) else fail NotALogbook {}
-    } else {
-      Bests.new()
-    }
-
-    var merged = copy found
-    merged.merge(bests)
-    encode(merged)
+    amendment = amend(contents, bests)
+    found = amendment.found
+    amendment.contents
   })) catch _ {
     return none
   }

@@ -11,6 +11,9 @@ import ./app { App }
 import ./logbook
 import ./view
 
+// The only way that a file is changed is by an update, which takes turns and is all or nothing.
+claim never uses files except [files.read, io.update]
+
 // Steer two tugs and the boom between them, to gather rubber ducks before the ebb takes them.
 data Options {
   seed: Int?,          // start with the same currents each time

@@ -54,6 +54,9 @@ pub fn show(edit app: App, logbook_path: Path?) {
 
 // A round is saved in the tick that ends it, before its score is drawn or a key is read.
 fn play_tick(edit app: App, logbook_path: Path?) {
+  proved require app.phase is :playing
+  claim logbook.save.calls.size == if app.game.is_over() { 1 } else { 0 }
+
   app.tick()
   if app.phase is :finished { app.catch_up(logbook.save(logbook_path, app.bests)) }
 }
