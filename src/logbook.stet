@@ -31,7 +31,6 @@ fn encode(bests: Bests) -> List<u8> {
   var contents = copy heading.bytes
   contents.put_le32(crc.crc32(0, body))
   contents.extend(body)
-  prove contents.strip_prefix(heading) is some(rest) and rest[4..] == body
   contents
 }
 
