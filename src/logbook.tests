@@ -1,3 +1,4 @@
+import codec
 import sim
 import system { FakeDisk }
 import tasks
@@ -23,6 +24,19 @@ test "each save keeps the higher scores, and returns the ones that it found" (
   expect save(book, bests_of(theirs)) == Bests.new()
   expect save(book, bests_of(ours)) == bests_of(theirs)
   expect load(book) == bests_of(ours + theirs)
+}
+
+test "a logbook from the first version still opens" {
+  body = codec.from_hex(
+    "f4f3b42581f3dc6862c0a7f4c0c60c18a562c0a7f4c08ab718aa62c0dd2bc09d50183d62c0e2b6c0c60c00"
+  ) else panic("it's hex")
+  Fs.files["logbook"] = concat(["Two Tugs, Many Ducks: a logbook\n", body])
+  expect load(book) == bests_of([
+    (:first_spill, :neap, 165),
+    (:first_spill, :mean, 170),
+    (:worn_boom, :spring, 61),
+    (:night_shift, :neap, 0),
+  ])
 }
 
 fn expect_untouched(contents: [u8]) {
