@@ -41,7 +41,7 @@ It's best at 80 by 24 or larger, with 256 colors, and scales to fit the terminal
 | Left tug | `w` `a` `s` `d` | `e` |
 | Right tug | `i` `j` `k` `l`, or the arrows | `u` |
 
-Tap the keys, and don't hold them. Each tap adds a notch of speed that way, up to three, and the tug keeps going. On a slanting course the larger of its two orders sets the speed, and the arrows off its bow show that. Space stops both tugs. `p`, Esc or `q` pauses, and from there `q` quits and `r` starts again. Before a round, `1`, `2` and `3` choose a stronger or weaker ebb.
+Tap the keys, and don't hold them. Each tap adds a notch of speed that way, up to three, and the tug keeps going. On a slanting course the larger of its two orders sets the speed, and the arrows off its bow show that. Space stops both tugs. `p`, Esc or `q` pauses, and from there `q` quits and `r` starts again. Before a round, Up and Down or `w` and `s` choose the job, and `1`, `2` and `3` choose a stronger or weaker ebb.
 
 - Each `2` is a duck. Run out past them, open the mouth, and tow home. A wide mouth gathers more, but slows the tugs.
 - Two notches is safe for a straight tow in open water, on any heading and at any tide, with the boom trailing behind. Ease off in and just after a turn, against the land and at the harbor's mouth, since the boom can then move faster through the water than the tugs do.
@@ -49,18 +49,38 @@ Tap the keys, and don't hold them. Each tap adds a notch of speed that way, up t
 - Wherever a whole link of the boom goes over 2.0 knots through the water it turns to foam (`≈`), and ducks start to slip under.
 - Bring the tugs up to the net and wait a moment. The harbor draws the load into the pen.
 
+## The jobs
+60, 110 and 160 penned ducks earn one, two and three stars. Each job keeps a best score for each tide, and the stars of those twelve bests add up to yours, 36 at most.
+
+| Job | Opens at | What's different |
+|-|-|-|
+| First spill | the start | Nothing. It's the round above. |
+| North wind | 1 star | Ducks drift south at 0.2 knots, except in the harbor. |
+| Worn boom | 3 stars | The limit is 1.5 knots. It's one notch that's safe for a straight tow, and a tangle may lose its load. |
+| Night shift | 6 stars | Afloat ducks show only within 15 m of a tug, and drift north at 0.3 knots, except in the harbor. |
+
+## The logbook
+Your bests are saved in `~/.two-tugs-logbook` as soon as a round ends. `--logbook PATH` uses another file, in a folder that exists. The game can reach no other file, apart from the hidden ones that a save briefly puts beside the logbook.
+
+Games can share a logbook, and each save keeps the higher scores. If the file is damaged, isn't a logbook, or can't be read or written, the game leaves it alone and says "Scores aren't being saved". Your bests then last until you quit. To start afresh, move the file away.
+
 ## What's proved
-- A duck crosses a link of the boom only when that link's measured speed is over 2.0 knots. So while no link is over the limit, the only way out of the pocket is through its mouth. That the very spot where it crosses is over the limit too is only tested.
+These hold on every job. The limit is 1.5 knots on Worn boom, and 2.0 on the others.
+
+- A duck crosses a link of the boom only when that link's measured speed is over the limit. So while no link is over the limit, the only way out of the pocket is through its mouth. That the very spot where it crosses is over the limit too is only tested.
 - The tugs are never more than the boom's 26 m apart.
 - The boom never measures more than 28 m along its links.
 - While neither tug is above two notches, a tick in which the boom moves never reads over 10 knots. In a refused tick it stands still and reads the current. That the current is slower than that is only tested.
 - No tick leaves a duck, or the middle of a tug, on land.
-- The gauge's speed is that of the fastest link, and its verdict is TOO FAST exactly when that's over 2.0 knots. So no duck slips under without that verdict. Putting them on the screen is only tested.
+- The gauge's speed is that of the fastest link, and its verdict is TOO FAST exactly when that's over the limit. So no duck slips under without that verdict. Putting them and the limit on the screen is only tested.
 - Every duck that has spilled is counted once, as afloat, penned or gone to sea, and those and the ones in the container always make 200.
 - A duck that's penned or gone to sea stays so.
 - An order moves its own tug's orders one notch, up to three, or stops it, and doesn't change the other's. During a round, no key but a hand's own and Space changes its tug's orders. They stand through a pause and through every tick, even one that's refused. Which order each key gives is only tested.
 - A round is over after at most 3,600 ticks of play, or as soon as the container is empty and no duck is afloat. The game moves on to the score then, and no sooner.
-- The best score on a tide is the most ducks penned in a finished round on that tide. Nothing else changes it.
+- A best score changes only when a round of its own job and tide ends with more ducks penned, or the logbook has a higher one. While the game runs, none is lost or lowered.
+- The star total is that of the twelve bests, and no job is chosen or played until the total has reached its 1, 3 or 6. That an open job can be chosen is only tested.
+- A save is tried in the tick that ends a round, and in no other tick.
+- From a logbook that the game wrote, a save works out one that reads back with the higher score for every job and tide. It refuses a file that doesn't read as a logbook. Telling a damaged logbook from a good one, and getting the new one safely onto the disk, are only tested.
 
 The first five hold because they're checked on every tick: the physics proposes moves, and one that would break a rule is refused. The proofs cover the ticks that finish, and don't rule out a panic, such as for a speed that isn't a finite number.
 
@@ -69,10 +89,12 @@ The first five hold because they're checked on every tick: the physics proposes 
 - Where the land and the pen are, that no duck hops over land within a tick, and that the tugs and the boom stay out of the pen and inside the bay. Loaded booms are rammed into the quay's corners, the container and the net, and ducks are shoved into the coast's crevices.
 - That refused moves don't jam the tugs, in those same rounds and rammings, and with a boom that's crumpled against the net.
 - That a fold closing on a duck doesn't put a drifting boom over the limit, at any tide.
-- That one notch in open water never puts the boom over the limit or a duck under it, with drawn orders, loads and tides. On the neap tide, land and all, at most 1 of 100 drawn runs loses ten ducks.
+- That one notch in open water never puts the boom over the limit or a duck under it, with drawn orders, loads and tides, on every job but Worn boom. On the neap tide, land and all, at most 1 of 100 drawn runs loses ten ducks.
 - That a loop which is pulled tight keeps its load, that the load still shows as a raft, and that the tugs can steer back out.
-- That two notches is safe for a straight tow in open water: on all 16 headings, with mouths from 3 to 22 m, at flood, slack and ebb, and with the pocket starting up to 45° off dead astern. With it dead astern or closed, that goes on to the end of a spring ebb, with 16 sets of eddies.
-- That ducks go under by degrees from 2.1 to 2.7 knots, and that 25 spill every 15 seconds.
-- That the boom bellies, that a wide mouth drags harder, and that careful towing beats racing and dawdling, with a scripted skipper who averages about 144, 140 and 90 ducks on the three tides.
+- That two notches is safe for a straight tow in open water: on all 16 headings, with mouths from 3 to 22 m, at flood, slack and ebb, and with the pocket starting up to 45° off dead astern. With it dead astern or closed, that goes on to the end of a spring ebb, with 16 sets of eddies. A load is kept in either wind. On Worn boom, one notch is safe on all 8 headings.
+- That ducks go under by degrees from 2.1 to 2.7 knots, or 1.6 to 2.2 on Worn boom, that the score counts each of them once, and that 25 spill every 15 seconds.
+- That the boom bellies, that a wide mouth drags harder, and that careful towing beats racing and dawdling, with a scripted skipper who averages about 144, 140 and 90 ducks on the three tides of First spill. On the neap tide it averages under 110 on each other job, where a better course or mouth averages over 110.
+- The wind's speed, and that it leaves the harbor, the tugs and the boom alone.
+- That no saved best is lost or lowered when games save together, are killed, lose power or meet a failing disk. That a logbook which is cut short or has any one bit changed is left as it is, like any other file. slow/logbook.py plays whole rounds in the built game, with logbooks of every kind.
 - That Esc and a steering key both count when they're pressed together.
-- The tide, the timer that plays 20 ticks a second, `--seed` and everything on the screen. That includes the gauge at 2.0 and 2.1 knots, which links have foam, the arrows off each bow, the stars and the score of a round that ends early.
+- The tide, the timer that plays 20 ticks a second, `--seed`, `--logbook` and everything on the screen. That includes the gauge at the limit and a tenth over it, which links have foam, what shows at night, the list of jobs, "New best", the jobs that a round opened, the arrows off each bow, the stars and the score of a round that ends early.
