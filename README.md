@@ -79,7 +79,7 @@ These hold on every job. The limit is 1.5 knots on Worn boom, and 2.0 on the oth
 - A round is over after at most 3,600 ticks of play, or as soon as the container is empty and no duck is afloat. The game moves on to the score then, and no sooner.
 - A best score changes only when a round of its own job and tide ends with more ducks penned, or the logbook has a higher one. While the game runs, none is lost or lowered.
 - The star total is that of the twelve bests, and no job is chosen or played until the total has reached its 1, 3 or 6. That an open job can be chosen is only tested.
-- A save is tried in the tick that ends a round, and in no other tick.
+- A save is tried in the tick that ends a round, and in no other tick. That it's given that round's score is only tested.
 - From a logbook that the game wrote, a save works out one that reads back with the higher score for every job and tide. It refuses a file that doesn't read as a logbook. Telling a damaged logbook from a good one, and getting the new one safely onto the disk, are only tested.
 
 The first five hold because they're checked on every tick: the physics proposes moves, and one that would break a rule is refused. The proofs cover the ticks that finish, and don't rule out a panic, such as for a speed that isn't a finite number.
