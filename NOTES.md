@@ -1,7 +1,7 @@
 # Notes
 
 ## Open questions
-- When two games share a logbook, does a round "open" a job whose stars the other game had already saved? For now it doesn't, just as it isn't a new best. The job shows as open at the next briefing, and the score doesn't name it.
+- What should `--job` do with a job whose stars aren't earned, as when a friend sends a round? The ticket has it chosen, but rule 14 says that it can't be played, and the rule wins. For now the game starts with First spill chosen, keeps the tide and the seed, and says in that first briefing how many stars the job needs. So a friend can take up a challenge only on a job that they've opened.
 
 ## Rules that must always hold
 These hold on every job, except where they say otherwise.
@@ -20,6 +20,8 @@ These hold on every job, except where they say otherwise.
 12. A saved best is never lost or lowered, even if the game is killed while saving, or two games finish together.
 13. A logbook that's damaged, or a file that isn't one, is never overwritten.
 14. A job can be played only once its stars are earned, and only finished rounds earn them.
+15. The options on a score always name the job, tide and currents of the round that was just played.
+16. Starting the game, with any options, leaves the logbook as it was.
 
 ## Other rules
 - The speed of each of the boom's 20 links is that of its slowest spot, to the nearest tenth of a knot. So a link that swings about one end holds its ducks. The gauge shows the fastest link. Exactly the limit holds every duck.
@@ -39,9 +41,12 @@ These hold on every job, except where they say otherwise.
 - On the neap tide that skipper averages under 110 on each of the other jobs, and one that suits the job averages 110 or more.
 - Wind moves only afloat ducks. It stops at the harbor's mouth, and blows at full strength everywhere outside.
 - On Night shift a duck or a splash shows if it's at most 15 m from the middle of a tug. Ripples show only there too.
-- The game starts with First spill and the neap tide chosen. Up, Down, `w` and `s` choose among the open jobs, and stop at each end.
+- The game starts with First spill and the neap tide chosen, unless `--job` or `--tide` names another. Those apply only to the first briefing. Up, Down, `w` and `s` choose among the open jobs, and stop at each end.
 - The score counts a duck that slipped under once, however often it did and in whichever direction.
 - "New best" is for a first score, even 0, or a higher one. It's judged against this game's bests, and those that the save found in the logbook.
+- A job that another game's saved stars had already opened isn't announced on the score. It shows as open at the next briefing.
+- Each round of a sitting has the seed after the last one's, even if that one was abandoned. After the largest seed comes the smallest.
+- The score's options show whole, on one row, at 80 by 24. In a terminal that's too narrow for that, they wrap.
 - After the score, the briefing has the first job that the round opened chosen, or else the same job, and the same tide. Starting again from a pause keeps both.
 - The logbook is read at the start, and again at each save. A save writes every best that the game has, so it makes up for earlier saves that failed.
 - An empty file isn't a logbook. The game makes no folders, so a logbook whose folder is missing has nowhere to go.
