@@ -32,7 +32,16 @@ L wasd →→       R ijkl →→       e u stop one  Space stop both  p pause
 ## Running it
 
     stet build
-    tmp/main              # or tmp/main --seed 7, to start with the same currents each time
+    tmp/main              # or, say, tmp/main --job north-wind --tide mean
+
+| Option | What it does |
+|-|-|
+| `--job NAME` | Starts with `first-spill`, `north-wind`, `worn-boom` or `night-shift` chosen, if your stars have opened it |
+| `--tide NAME` | Starts with `neap`, `mean` or `spring` chosen |
+| `--seed N` | Starts with the same currents each time |
+| `--logbook PATH` | Keeps the best scores in another file |
+
+They go in any order. The briefing's keys still change the job and the tide.
 
 It's best at 80 by 24 or larger, with 256 colors, and scales to fit the terminal.
 

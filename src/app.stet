@@ -65,6 +65,9 @@ pub fn App.choose_job(edit self, places: Int) {
   }
 }
 
+// Chooses this job, if it's open.
+pub fn App.ask_for(edit self, job: Job) { @choose_job(Int(job) - Int(@game.job)) }
+
 // Moves on from whichever panel is showing.
 pub fn App.proceed(edit self) {
   match @phase {

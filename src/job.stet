@@ -16,3 +16,25 @@ pub table Job | title: Str    | stars_needed: Int | wind_knots: F64 | speed_limi
 pub fn Job.wind(self, point: Vec) -> Vec {
   vec(0.0, if bay.is_in_harbor(point) { 0.0 } else { @wind_knots * knot })
 }
+
+// A job as `--job` spells it. As a plain choice, the option would take `north_wind` too.
+pub data JobName { job: Job }
+
+pub JobName is Shown {
+  fn text(self) -> Text {
+    match @job {
+      :first_spill => "first-spill"
+      :north_wind => "north-wind"
+      :worn_boom => "worn-boom"
+      :night_shift => "night-shift"
+    }
+  }
+}
+
+pub JobName is FromText {
+  misfit = "has to be one of first-spill, north-wind, worn-boom, night-shift"
+
+  fn read(text: Str) -> JobName? {
+    JobName { job: try Job.all.first_where(job => "{JobName { job }}" == text) }
+  }
+}

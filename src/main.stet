@@ -8,7 +8,9 @@ import settings
 import terminal
 import extra/term_ui as ui
 import ./app { App }
+import ./job { JobName }
 import ./logbook
+import ./tide { Strength }
 import ./view
 
 // The only way that a file is changed is by an update, which takes turns and is all or nothing.
@@ -16,11 +18,17 @@ claim never uses files except [files.read, io.update]
 
 // Steer two tugs and the boom between them, to gather rubber ducks before the ebb takes them.
 data Options {
+  // start with this job chosen, if your stars have opened it
+  // (one of first-spill, north-wind, worn-boom, night-shift)
+  job: JobName?,
+  tide: Strength?,     // start with this tide chosen
   seed: Int?,          // start with the same currents each time
   logbook: cli.File?,  // keep the best scores here, and not in ~/.two-tugs-logbook
 }
 
-Options is cli.Cli { seed as "--seed N", logbook as "--logbook PATH" }
+Options is cli.Cli {
+  job as "--job NAME", tide as "--tide NAME", seed as "--seed N", logbook as "--logbook PATH"
+}
 
 // How long the program has to finish after a signal such as SIGTERM.
 const time_to_stop = 5s
@@ -29,6 +37,15 @@ const time_to_stop = 5s
 fn find_logbook(options: Options) -> Path? {
   if options.logbook is some(file) { return file.path() }
   settings.path("HOME/.two-tugs-logbook") catch _ { none }
+}
+
+// Sets up the first briefing. The logbook comes first, since its stars say which jobs are open.
+fn start(options: Options, logbook_path: Path?) -> App {
+  var app = App.new(options.seed else Random.below(1_000_000))
+  app.catch_up(logbook.load(logbook_path))
+  if options.job is some(name) { app.ask_for(name.job) }
+  if options.tide is some(strength) { app.choose(strength) }
+  app
 }
 
 // Takes over the terminal, runs the view until it ends, and then puts the terminal back.
@@ -46,9 +63,8 @@ fn run_on_screen(edit app: App, logbook_path: Path?) -> ui.Ending {
 
 fn main() -> u8 {
   options = cli.read<Options>("tugs") catch e { return cli.report(e) }
-  var app = App.new(options.seed else Random.below(1_000_000))
   logbook_path = find_logbook(options)
-  app.catch_up(logbook.load(logbook_path))
+  var app = start(options, logbook_path)
   ending = run_on_screen(edit app, logbook_path) catch e {
     return io.report(1, "tugs: can't use the terminal: {e}")
   }

@@ -3,7 +3,8 @@ import sockets { FakeSignals }
 import system { FakeDisk, FakeEnv, FakeLog, FakeStdin, FakeStdout }
 import unix { FakeTerminal }
 import extra/tui
-import ./bests { bests_of }
+import ./bests { Score, bests_of }
+import ./job { Job }
 
 with Env = FakeEnv.new(),
   Fs, Disk, FileInfo, FileControl = FakeDisk.new(),
@@ -91,4 +92,120 @@ test "the logbook is in the home folder, unless --logbook names another" {
   stars = if names_other { 2 } else if has_home { 1 } else { 0 }
   expect last_screen().contains(" {stars} of 36 stars")
   expect last_screen().contains(warning) == (stars == 0)
+}
+
+// Puts a logbook in the home folder, with these bests for First spill.
+fn save_bests(neap: Int, mean: Int) {
+  Env.vars["HOME"] = "/home/pat"
+  io.make_folders("/home/pat")
+  bests = bests_of([(:first_spill, :neap, Score(neap)), (:first_spill, :mean, Score(mean))])
+  expect logbook.save("/home/pat/.two-tugs-logbook", bests) is not none
+}
+
+fn set_arguments(line: Str) { Env.arguments = line.words().map(word => Text(word)) }
+
+// Starts the game with these options, types these keys, and returns the screen that they lead to.
+fn screen_after(options: Str, keys: Str = "") -> Text {
+  set_arguments(options)
+  Stdout.out.clear()
+  Stdin.after(1s, keys)
+  Stdin.after(1025ms, "\x03")
+  expect main() == 130
+  last_screen()
+}
+
+// What the briefing has in brackets.
+fn chosen(briefing: Str) -> List<Text> {
+  briefing.split('[').list()[1..].map(rest => Text(rest.cut(']').0))
+}
+
+test "--job and --tide each choose theirs, alone or together" {
+  run_as_written()
+  save_bests(160, 160)
+  (job_option, job) = each(
+    ("", "First spill"),
+    ("--job first-spill", "First spill"),
+    ("--job north-wind", "North wind"),
+    ("--job worn-boom", "Worn boom"),
+    ("--job night-shift", "Night shift"),
+  )
+  (tide_option, strength) = each(
+    ("", "1 Neap tide"),
+    ("--tide neap", "1 Neap tide"),
+    ("--tide mean", "2 Mean tide"),
+    ("--tide spring", "3 Spring tide"),
+  )
+  expect chosen(screen_after("{job_option} {tide_option}")) == [strength, job]
+}
+
+test "the four options go in any order" {
+  run_as_written()
+  expect logbook.save("other", bests_of([(:first_spill, :neap, 60)])) is not none
+  var line = ""
+  var left: List<Text> = ["--job north-wind", "--tide mean", "--seed 7", "--logbook other"]
+  for place in [each(0..4), each(0..3), each(0..2), 0] { line.add(" {left.remove(place)}") }
+  expect screen_after(line) == screen_after("--seed 7 --logbook other", "s2")
+}
+
+test "the keys still change a tide that --tide chose" {
+  run_as_written()
+  expect chosen(screen_after("--tide spring")) == ["3 Spring tide", "First spill"]
+  expect screen_after("--tide spring --seed 7", "2\r") == screen_after("--seed 7", "2\r")
+  expect chosen(screen_after("--tide spring", "2\rpr")) == ["2 Mean tide", "First spill"]
+}
+
+test "the keys still change a job that --job chose, and later briefings don't go back to it" {
+  run_as_written()
+  save_bests(160, 160)
+  expect chosen(screen_after("--job worn-boom")) == ["1 Neap tide", "Worn boom"]
+  playing = screen_after("--job worn-boom", "\x1b[A\r")
+  expect playing.contains("Wind ↓ 0.2 kn") and not playing.contains("cast off")
+  expect chosen(screen_after("--job worn-boom", "\x1b[A\rpr")) == ["1 Neap tide", "North wind"]
+}
+
+test "--job can't choose a job that's a star short, and the other options still count" {
+  run_as_written()
+  (name, neap, mean) =
+    each(("north-wind", 59, 59), ("worn-boom", 60, 60), ("night-shift", 160, 159))
+  save_bests(neap, mean)
+  expect chosen(screen_after("--job {name} --tide mean")) == ["2 Mean tide", "First spill"]
+  expect screen_after("--job {name} --tide mean --seed 7", "\r") == screen_after("--seed 7", "2\r")
+}
+
+test "any other name for a job or a tide, or none, is refused" {
+  (line, option) = each(
+    ("--job fog", "--job"),
+    ("--job north_wind", "--job"),
+    ("--job North-Wind", "--job"),
+    ("--job north", "--job"),
+    ("--job=", "--job"),
+    ("--job", "--job"),
+    ("--job --tide mean", "--job"),
+    ("--tide 2", "--tide"),
+    ("--tide Mean", "--tide"),
+    ("--job first-spill --tide", "--tide"),
+    ("--tide", "--tide"),
+  )
+  set_arguments(line)
+  expect main() == 2 and not Terminal.has_set_mode and Stdout.out.is_empty()
+  expect Log.lines.any(message => message.starts_with("tugs: {option} "))
+}
+
+test "--help gives both options and all their names" {
+  set_arguments("--help")
+  _ = cli.read<Options>("tugs", prints_help: false) catch e { _ = cli.report(e) }
+  help = Stdout.out.utf8_lossy()
+  expect help.contains("--job NAME") and help.contains("--tide NAME")
+  expect help.contains(Job.all.map(job => "{JobName { job }}").join(", "))
+  expect help.contains("neap, mean, spring")
+}
+
+test "starting, with any options, leaves the logbook as it was" {
+  run_as_written()
+  save_bests(160, 0)
+  Fs.files["shopping"] = copy "eggs\nmilk\n".bytes
+  (files, changes) = (copy Fs.files, Fs.changes_tried)
+  choice = each("", "--job worn-boom --tide spring --seed 7", "--job night-shift")
+  _ = screen_after("{choice} {each("", "--logbook shopping", "--logbook missing")}", "\r")
+  expect Fs.files == files and Fs.changes_tried == changes
 }
