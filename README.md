@@ -41,7 +41,7 @@ L wasd →→       R ijkl →→       e u stop one  Space stop both  p pause
 | `--seed N` | Starts with the same currents each time |
 | `--logbook PATH` | Keeps the best scores in another file |
 
-They go in any order. The briefing's keys still change the job and the tide.
+They go in any order. The briefing's keys still change the job and the tide. If the job is locked, the briefing says so and has First spill chosen.
 
 It's best at 80 by 24 or larger, with 256 colors, and scales to fit the terminal.
 

@@ -14,7 +14,8 @@ pub type App {
   pub readonly game: Game,
   pub readonly bests: Bests = Bests.new(),
   pub readonly has_logbook_trouble: Bool = false,
-  earlier_bests: Bests = Bests.new(),  // without the round whose score is showing
+  pub readonly refused_job: Job? = none,  // one that was asked for at the start, but is locked
+  earlier_bests: Bests = Bests.new(),     // without the round whose score is showing
   seed: Int,
 }
   // The score is shown when the round is over and no sooner, and it has been recorded by then.
@@ -65,8 +66,11 @@ pub fn App.choose_job(edit self, places: Int) {
   }
 }
 
-// Chooses this job, if it's open.
-pub fn App.ask_for(edit self, job: Job) { @choose_job(Int(job) - Int(@game.job)) }
+// Chooses this job if it's open, and otherwise has the briefing say why not.
+pub fn App.ask_for(edit self, job: Job) {
+  @choose_job(Int(job) - Int(@game.job))
+  if not @bests.has_opened(job) { @refused_job = job }
+}
 
 // Moves on from whichever panel is showing.
 pub fn App.proceed(edit self) {
@@ -89,6 +93,7 @@ fn App.return_to_briefing(edit self, job: Job) {
   @seed = @seed +% 1
   @game = Game.new(@game.tide.strength, @seed, job)
   @phase = :briefing
+  @refused_job = none
 }
 
 pub fn App.steer(edit self, hand: Hand, command: Command) {

@@ -172,6 +172,26 @@ test "--job can't choose a job that's a star short, and the other options still 
   expect screen_after("--job {name} --tide mean --seed 7", "\r") == screen_after("--seed 7", "2\r")
 }
 
+test "only the first briefing says why a locked job wasn't chosen" {
+  run_as_written()
+  save_bests(160, 159)
+  expect screen_after("--job night-shift")
+    .contains("can't start on Night shift until you have 6 stars")
+  expect not screen_after("--job night-shift", "\rpr").contains("can't start")
+  expect not screen_after("--job worn-boom").contains("can't start")
+}
+
+test "a logbook that can't be read opens no job for --job, and both are explained" {
+  run_as_written()
+  save_bests(160, 160)
+  Fs.denied = ["/home/pat/.two-tugs-logbook"]
+  briefing = screen_after("--job north-wind")
+  expect chosen(briefing) == ["1 Neap tide", "First spill"] and briefing.contains(warning)
+  expect briefing.contains("can't start on North wind until you have 1 star ")
+  expect not briefing.contains("…") and briefing.contains("q quit")
+  expect briefing.lines()[0].contains("3:00") and briefing.lines()[23].starts_with("L wasd")
+}
+
 test "any other name for a job or a tide, or none, is refused" {
   (line, option) = each(
     ("--job fog", "--job"),

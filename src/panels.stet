@@ -56,6 +56,14 @@ fn controls(job: Job) {
 
 fn warn_of_logbook() { ui.styled_text([bright("Scores aren't being saved", :red)]) }
 
+fn stars_needed(job: Job) -> Text { job.stars_needed.with_noun("star", "stars") }
+
+fn explain_refusal(job: Job) {
+  ui.styled_text([
+    bright("You can't start on {job.title} until you have {stars_needed(job)}", :red),
+  ])
+}
+
 // This fills all 22 rows between the first gauge and the helms of an 80 by 24 screen.
 pub fn briefing(app: App) {
   panel("Two Tugs, Many Ducks", width: 76, gap: 0, () => {
@@ -64,7 +72,7 @@ pub fn briefing(app: App) {
         "A cracked container is spilling {cargo} rubber ducks. Get behind them, and tow them into the harbor before the ebb takes them. Wherever the boom goes over its speed limit, they slip underneath."
       )
     )
-    ui.label("")
+    if app.refused_job is some(job) { explain_refusal(job) } else { ui.label("") }
     total = bright("{app.bests.stars()} of {most_stars} stars".pad_end(column_width), duck_color)
     ui.styled_text([total] + Strength.all.flat_map(strength => tide_choice(strength, app)))
     for job in Job.all { ui.styled_text(job_choice(job, app)) }
@@ -95,9 +103,7 @@ fn tide_choice(strength: Strength, app: App) -> List<Run> {
 
 fn job_choice(job: Job, app: App) -> List<Run> {
   title = choice(job.title, job == app.game.job)
-  if not app.bests.has_opened(job) {
-    return title + [plain(" Locked: needs {job.stars_needed.with_noun("star", "stars")}")]
-  }
+  if not app.bests.has_opened(job) { return title + [plain(" Locked: needs {stars_needed(job)}")] }
 
   title + Strength.all.map(strength => best_score(app.bests.get(job, strength)))
 }
