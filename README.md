@@ -68,6 +68,13 @@ Tap the keys, and don't hold them. Each tap adds a notch of speed that way, up t
 | Worn boom | 3 stars | The limit is 1.5 knots. It's one notch that's safe for a straight tow, and a tangle may lose its load. |
 | Night shift | 6 stars | Afloat ducks show only within 15 m of a tug, and drift north at 0.3 knots, except in the harbor. |
 
+## Playing a round again
+Each score gives the options for its round, under "Play this round again:".
+
+    --job north-wind --tide mean --seed 7
+
+Start the game with them, or send them to a friend, to get the same job, tide and currents. Your friend needs the stars for that job too.
+
 ## The logbook
 Your bests are saved in `~/.two-tugs-logbook` as soon as a round ends. `--logbook PATH` uses another file, in a folder that exists. The game can reach no other file, apart from the hidden ones that a save briefly puts beside the logbook.
 

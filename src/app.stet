@@ -3,7 +3,7 @@
 import ./bests { Bests, has_earned, is_merger, keeps, stays_open }
 import ./game { Game }
 import ./helm { Command }
-import ./job { Job }
+import ./job { Job, JobName }
 import ./rig { Hand, has_same_orders, only_one_obeyed }
 import ./tide { Strength }
 
@@ -137,6 +137,11 @@ pub fn App.tick(edit self) {
     @bests.record(@game.job, @game.tide.strength, @game.score())
     proof stays_open(@bests, old @bests, @game.job)
   }
+}
+
+// The options that start the game on this round.
+pub fn App.replay_options(self) -> Text {
+  "--job {JobName { job: @game.job }} --tide {@game.tide.strength.name} --seed {@seed}"
 }
 
 // Whether the finished round's score is the first for its job and tide, or the highest.

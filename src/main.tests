@@ -4,7 +4,13 @@ import system { FakeDisk, FakeEnv, FakeLog, FakeStdin, FakeStdout }
 import unix { FakeTerminal }
 import extra/tui
 import ./bests { Score, bests_of }
+import ./flock { Flock }
+import ./game { Game }
 import ./job { Job }
+import ./light { Light }
+import ./panels { replay_row }
+import ./tide { Tide }
+import ./view { Player }
 
 with Env = FakeEnv.new(),
   Fs, Disk, FileInfo, FileControl = FakeDisk.new(),
@@ -228,4 +234,59 @@ test "starting, with any options, leaves the logbook as it was" {
   choice = each("", "--job worn-boom --tide spring --seed 7", "--job night-shift")
   _ = screen_after("{choice} {each("", "--logbook shopping", "--logbook missing")}", "\r")
   expect Fs.files == files and Fs.changes_tried == changes
+}
+
+// A player who starts as main would, but whose rounds can be skipped through.
+fn player_with(line: Str) -> Player {
+  set_arguments(line)
+  options = cli.read<Options>("tugs")
+  var player = Player.opening(find_logbook(options))
+  player.app = start(options, find_logbook(options))
+  player
+}
+
+test "a start on Night shift casts off in the dark, and its score gives the options back" {
+  save_bests(160, 160)
+  var player = player_with("--seed 7 --tide mean --job night-shift")
+  expect chosen(player.screen()) == ["2 Mean tide", "Night shift"]
+  _ = player.press("\r")
+  expect player.app.phase is :playing and Light.of(player.app.game) is :lamps(_, _)
+  expect replay_row(player.finish("", 0)) == "--job night-shift --tide mean --seed 7"
+}
+
+test "the longest options show on one row, along with New best and the keys" {
+  save_bests(160, 160)
+  options = "--job night-shift --tide spring --seed -9223372036854775808"
+  var player = player_with(options)
+  score = player.finish("", 0)
+  expect replay_row(score) == options
+  expect score.contains("New best") and score.contains("Enter carry on   q quit")
+}
+
+// The tide and the ducks after the round's first second.
+fn opening_of(take game: Game) -> (Job, Tide, Flock) {
+  for _ in 0..20 { game.step() }
+  (game.job, game.tide, game.flock)
+}
+
+test "whatever was chosen and abandoned first, a score's options start the round that it's for" (
+  seed: Int,
+  choices: List<u8>,
+) {
+  save_bests(160, 160)
+  keys = ["w", "s", "1", "2", "3", "\rpr"]
+  var player = player_with("--seed {seed}")
+  _ = player.press(choices.first_items(12).map(choice => keys[choice % keys.size]).join(""))
+  played = player.app.game
+  friend = player_with(replay_row(player.finish("", 0)))
+  expect opening_of(friend.app.game) == opening_of(played)
+}
+
+test "the round after the largest seed can be played again too" {
+  var player = player_with("--seed {Int.max_value()}")
+  _ = player.press("\rpr")
+  played = player.app.game
+  options = replay_row(player.finish("", 0))
+  expect options == "--job first-spill --tide neap --seed -9223372036854775808"
+  expect opening_of(player_with(options).app.game) == opening_of(played)
 }

@@ -149,7 +149,7 @@ pub fn score(app: App) {
   best = app.bests.get(app.game.job, strength) else panic("a finished round is recorded")
   panel(
     if app.game.tide.is_out() { "Low water" } else { "The bay is clear" },
-    width: 60,
+    width: 66,  // The longest options take 59 of the 60 columns inside.
     gap: 1,
     () => {
       beside_duck(() => {
@@ -163,6 +163,11 @@ pub fn score(app: App) {
           bright(if app.is_new_best() { "New best" } else { "" }, duck_color),
         ])
         for job in app.opened_jobs() { ui.styled_text([bright("{job.title} has opened", :cyan)]) }
+      })
+
+      ui.column(() => {
+        ui.label("Play this round again:")
+        ui.text(app.replay_options(), style: Style { bold: true })
       })
 
       if app.has_logbook_trouble { warn_of_logbook() }

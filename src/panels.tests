@@ -119,3 +119,52 @@ test "Worn boom has its own limit and advice, and First spill then has the usual
     _ = player.press("r")
   }
 }
+
+// The row that's under "Play this round again:".
+pub fn replay_row(score: Str) -> Text {
+  rest = score.cut_text("Play this round again:").1 else panic("there are no options in\n{score}")
+  rest.lines()[1].split_text("│").list()[1].trim()
+}
+
+test "each score of a sitting names its own round, and not the one that Enter leads to" {
+  var player = Player.arriving()
+  for (keys, penned, options) in [
+    ("2", 160, "--job first-spill --tide mean --seed 1"),
+    ("", 0, "--job north-wind --tide mean --seed 2"),
+    ("s3", 160, "--job worn-boom --tide spring --seed 3"),
+    ("\rpr\rpr1", 7, "--job night-shift --tide neap --seed 6"),
+  ] {
+    expect replay_row(player.finish(keys, Size(penned))) == options
+    expect replay_row(player.press("123wsrp ")) == options
+    _ = player.press("\r")
+  }
+}
+
+test "the fullest score fits at 80 by 24" {
+  var player = Player.arriving()
+  player.app = App.new(Int.min_value())
+  score = player.finish("3", 160)
+  expect replay_row(score) == "--job first-spill --tide spring --seed -9223372036854775808"
+  expect [
+    "Low water",
+    "First spill, spring tide",
+    "★★★ All your ducks in a row!",
+    "160 of 200 penned",
+    "39 gone to sea, 1 still afloat",
+    "0 slipped under the boom",
+    "Your best on a spring tide: 160  New best",
+    "North wind has opened",
+    "Worn boom has opened",
+    "Scores aren't being saved",
+    "Enter carry on   q quit",
+  ].all(words => score.contains(words))
+  expect score.lines()[1].starts_with("Boom") and score.lines()[23].starts_with("L wasd")
+}
+
+test "in a narrow terminal the options wrap, so the seed isn't cut short" {
+  var player = Player.arriving((50, 30))
+  player.app = App.new(Int.min_value())
+  score = player.finish("3", 0)
+  expect score.contains("--job first-spill --tide spring")
+    and score.contains("-9223372036854775808")
+}

@@ -3,7 +3,7 @@ import extra/tui
 import server/scenarios { HostProcess, becomes_true, start_command, wait }
 import ./game { penned_by_idling }
 import ./main
-import ./panels { row }
+import ./panels { replay_row, row }
 import ./tide { Strength }
 
 fn screen(game: HostProcess) -> Text {
@@ -12,8 +12,8 @@ fn screen(game: HostProcess) -> Text {
   terminal.frame(0).text()
 }
 
-fn start_game() -> HostProcess {
-  game = start_command("--seed 1 --logbook logbook", has_terminal: true)
+fn start_game(options: Str = "--seed 1 --logbook logbook") -> HostProcess {
+  game = start_command(options, has_terminal: true)
   expect becomes_true(1s, () => screen(game).contains("cast off"))
   game
 }
@@ -36,5 +36,30 @@ test "two games that finish together, and are killed at the score, are both save
     bests =
       [Strength.neap, Strength.mean].map(strength => penned_by_idling(strength, 1, :first_spill))
     expect row(screen(start_game()), "[First") == "[First spill] {bests[0]} ☆☆☆ {bests[1]} ☆☆☆ -"
+  })
+}
+
+// Starts a game, types these keys, and returns the score of a round with no orders.
+fn idle_score(options: Str, keys: Str) -> Text {
+  game = start_game(options)
+  game.resize(10, 4)
+  game.type_text(keys)
+  wait(181s)
+  game.resize(80, 24)
+  expect becomes_true(1s, () => screen(game).contains("q quit"))
+  score = screen(game)
+  game.signal(:kill)
+  score
+}
+
+test "a new start with a score's options ends on the very same screen" with scenarios {
+  set_time_limit(240s)
+  has_seed = each(true, false)
+  scenarios.run(main.main, autostart: false, () => {
+    first = idle_score(if has_seed { "--seed 7" } else { "" }, "\rpr2\r")
+    options = replay_row(first)
+    expect options.starts_with("--job first-spill --tide mean --seed ")
+    if has_seed { expect options == "--job first-spill --tide mean --seed 8" }
+    expect idle_score(options, "\r") == first
   })
 }
