@@ -25,6 +25,24 @@ pub type App {
   // A job can be played only once its stars are earned.
   claim has_earned(@bests, @game.job)
 
+  // The round at a briefing is the one that its job, tide and seed make. Casting off keeps that
+  // round, and those three then stand until the next briefing, so they're right for its score.
+  claim if @phase is :briefing {
+    identical(@game, Game.new(@game.tide.strength, @seed, @game.job))
+  }
+  claim every method {
+    if old @phase is :briefing and @phase is not :briefing { identical(@game, old @game) }
+  }
+
+  claim every method {
+    if @phase is not :briefing {
+      @game.job == old @game.job
+        and @game.tide.strength == old @game.tide.strength
+        and identical(@game.tide.eddy_phase, old @game.tide.eddy_phase)
+        and @seed == old @seed
+    }
+  }
+
   // No best is ever lost or lowered.
   claim every method { keeps(@bests, old @bests) }
 

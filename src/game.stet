@@ -91,6 +91,9 @@ pub fn Game.step(edit self) {
   // Both tugs' orders stand.
   claim has_same_orders(@rig, old @rig)
 
+  // It's still the same job, tide and currents.
+  claim @job == old @job and identical(@tide, Tide { ..old @tide, tick: @tide.tick })
+
   // The tide waits for nobody, so every round ends.
   claim if (old self).is_over() {
     identical(self, old self)

@@ -8,6 +8,7 @@ import settings
 import terminal
 import extra/term_ui as ui
 import ./app { App }
+import ./bests { has_earned }
 import ./job { JobName }
 import ./logbook
 import ./tide { Strength }
@@ -41,6 +42,15 @@ fn find_logbook(options: Options) -> Path? {
 
 // Sets up the first briefing. The logbook comes first, since its stars say which jobs are open.
 fn start(options: Options, logbook_path: Path?) -> App {
+  // The options choose their job if it's open, and their tide. The rest starts as usual.
+  claim result.phase is :briefing and result.game.tide.strength == (options.tide else :neap)
+  claim result.game.job
+    == if options.job is some(name) and has_earned(result.bests, name.job) {
+      name.job
+    } else {
+      :first_spill
+    }
+
   var app = App.new(options.seed else Random.below(1_000_000))
   app.catch_up(logbook.load(logbook_path))
   if options.job is some(name) { app.ask_for(name.job) }
@@ -62,6 +72,9 @@ fn run_on_screen(edit app: App, logbook_path: Path?) -> ui.Ending {
 }
 
 fn main() -> u8 {
+  // Starting only reads the logbook, whatever the options.
+  claim never uses files except [files.read, view.show]
+
   options = cli.read<Options>("tugs") catch e { return cli.report(e) }
   logbook_path = find_logbook(options)
   var app = start(options, logbook_path)

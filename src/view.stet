@@ -32,6 +32,9 @@ table order_for(key: Key) -> (Hand, Command)? {
 
 // This runs again after every key or timer, so change the state only inside a handler.
 pub fn show(edit app: App, logbook_path: Path?) {
+  // No key, and no drawing, touches the logbook.
+  claim never uses files except [play_tick]
+
   ui.intercept_keys(event => {
     match event {
       :key(key, :plain | :shift) => press(edit app, ignoring_case(key))
