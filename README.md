@@ -94,7 +94,10 @@ These hold on every job. The limit is 1.5 knots on Worn boom, and 2.0 on the oth
 - An order moves its own tug's orders one notch, up to three, or stops it, and doesn't change the other's. During a round, no key but a hand's own and Space changes its tug's orders. They stand through a pause and through every tick, even one that's refused. Which order each key gives is only tested.
 - A round is over after at most 3,600 ticks of play, or as soon as the container is empty and no duck is afloat. The game moves on to the score then, and no sooner.
 - A best score changes only when a round of its own job and tide ends with more ducks penned, or the logbook has a higher one. While the game runs, none is lost or lowered.
-- The star total is that of the twelve bests, and no job is chosen or played until the total has reached its 1, 3 or 6. That an open job can be chosen is only tested.
+- The star total is that of the twelve bests, and no job is chosen or played until the total has reached its 1, 3 or 6. That the keys can choose an open job is only tested.
+- The game starts at the briefing, on the tide that `--tide` names and on the job that `--job` names if it's open. Otherwise it's the neap tide and First spill. Reading the names is only tested.
+- Every round starts just as its job, tide and seed make it, and those stay the same until its score is dismissed. Writing them on the score as options, and reading those back, are only tested.
+- Starting the game, with any options, changes no file. Nor does any key. Only a save does.
 - A save is tried in the tick that ends a round, and in no other tick. That it's given that round's score is only tested.
 - From a logbook that the game wrote, a save works out one that reads back with the higher score for every job and tide. It refuses a file that doesn't read as a logbook. Telling a damaged logbook from a good one, and getting the new one safely onto the disk, are only tested.
 
@@ -112,5 +115,6 @@ The first five hold because they're checked on every tick: the physics proposes 
 - That the boom bellies, that a wide mouth drags harder, and that careful towing beats racing and dawdling, with a scripted skipper who averages about 144, 140 and 90 ducks on the three tides of First spill. On the neap tide it averages under 110 on each other job, where a better course or mouth averages over 110.
 - The wind's speed, and that it leaves the harbor, the tugs and the boom alone.
 - That no saved best is lost or lowered when games save together, are killed, lose power or meet a failing disk. That a logbook which is cut short or has any one bit changed is left as it is, like any other file. slow/logbook.py plays whole rounds in the built game, with logbooks of every kind.
+- That a new start with a score's options plays the same round, also when the game drew the seed or rounds were abandoned first, and that the longest options fit on one row at 80 by 24.
 - That Esc and a steering key both count when they're pressed together.
-- The tide, the timer that plays 20 ticks a second, `--seed`, `--logbook` and everything on the screen. That includes the gauge at the limit and a tenth over it, which links have foam, what shows at night, the list of jobs, "New best", the jobs that a round opened, the arrows off each bow, the stars and the score of a round that ends early.
+- The tide, the timer that plays 20 ticks a second, `--seed`, `--logbook` and everything on the screen. That includes the gauge at the limit and a tenth over it, which links have foam, what shows at night, the list of jobs, why a locked one wasn't chosen, "New best", the jobs that a round opened, the arrows off each bow, the stars and the score of a round that ends early.
