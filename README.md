@@ -81,27 +81,27 @@ Your bests are saved in `~/.two-tugs-logbook` as soon as a round ends. `--logboo
 Games can share a logbook, and each save keeps the higher scores. If the file is damaged, isn't a logbook, or can't be read or written, the game leaves it alone and says "Scores aren't being saved". Your bests then last until you quit. To start afresh, move the file away.
 
 ## What's proved
-These hold on every job. The limit is 1.5 knots on Worn boom, and 2.0 on the others.
+These hold on every job. The limit is 1.5 knots on Worn boom, and 2.0 on the others. The boom is a chain of 20 links, and the game moves in ticks, 20 to a second. The proofs don't rule out a panic, such as for a speed that isn't a finite number.
+
+The first five rules are checked on every tick. The physics proposes moves, and one that would break a rule is refused. If no move will do, the tugs, the boom and the ducks stand still for that tick.
 
 - A duck crosses a link of the boom only when that link's measured speed is over the limit. So while no link is over the limit, the only way out of the pocket is through its mouth. That the very spot where it crosses is over the limit too is only tested.
 - The tugs are never more than the boom's 26 m apart.
 - The boom never measures more than 28 m along its links.
-- While neither tug is above two notches, a tick in which the boom moves never reads over 10 knots. In a refused tick it stands still and reads the current. That the current is slower than that is only tested.
+- While neither tug is above two notches, a moving boom never reads over 10 knots. One that stands still reads the current, and it's only tested that the current is slower than that.
 - No tick leaves a duck, or the middle of a tug, on land.
 - The gauge's speed is that of the fastest link, and its verdict is TOO FAST exactly when that's over the limit. So no duck slips under without that verdict. Putting them and the limit on the screen is only tested.
 - Every duck that has spilled is counted once, as afloat, penned or gone to sea, and those and the ones in the container always make 200.
 - A duck that's penned or gone to sea stays so.
-- An order moves its own tug's orders one notch, up to three, or stops it, and doesn't change the other's. During a round, no key but a hand's own and Space changes its tug's orders. They stand through a pause and through every tick, even one that's refused. Which order each key gives is only tested.
+- An order moves its own tug's orders one notch, up to three, or stops it, and doesn't change the other's. During a round, no key but a hand's own and Space changes its tug's orders. Orders stand until they're changed, even through a pause. Which order each key gives is only tested.
 - A round is over after at most 3,600 ticks of play, or as soon as the container is empty and no duck is afloat. The game moves on to the score then, and no sooner.
 - A best score changes only when a round of its own job and tide ends with more ducks penned, or the logbook has a higher one. While the game runs, none is lost or lowered.
 - The star total is that of the twelve bests, and no job is chosen or played until the total has reached its 1, 3 or 6. That the keys can choose an open job is only tested.
-- The game starts at the briefing, on the tide that `--tide` names and on the job that `--job` names if it's open. Otherwise it's the neap tide and First spill. Reading the names is only tested.
-- Every round starts just as its job, tide and seed make it, and those stay the same until its score is dismissed. Writing them on the score as options, and reading those back, are only tested.
+- The game starts at the briefing, on the tide that `--tide` names and on the job that `--job` names if it's open. Otherwise it's the neap tide and First spill. Reading the names, and loading your bests and stars from the logbook, are only tested.
+- The same job, tide and seed always give a round the same start, and none of the three changes until you leave the round or its score. Writing them on the score as options, and reading those back, are only tested.
 - Starting the game, with any options, changes no file. Nor does any key. Only a save does.
 - A save is tried in the tick that ends a round, and in no other tick. That it's given that round's score is only tested.
-- From a logbook that the game wrote, a save works out one that reads back with the higher score for every job and tide. It refuses a file that doesn't read as a logbook. Telling a damaged logbook from a good one, and getting the new one safely onto the disk, are only tested.
-
-The first five hold because they're checked on every tick: the physics proposes moves, and one that would break a rule is refused. The proofs cover the ticks that finish, and don't rule out a panic, such as for a speed that isn't a finite number.
+- Merging your bests into a logbook keeps the higher score for every job and tide, and refuses anything that doesn't read as a logbook. The rest of a save is only tested: reading the old file, noticing damage, leaving a refused file alone and getting the new one safely onto the disk.
 
 ## What's only tested
 - Measuring a link's speed, and the geometry that says whether a duck has crossed it. Whole rounds of wild steering are checked against a separate version of both, and against the speed of the spot where each duck went under.
