@@ -1,19 +1,28 @@
-// Rounds on the neap tide that a player can repeat, key for key, with `--seed`.
+// Rounds that a player can repeat, key for key. They're on First spill and the neap tide, unless
+// they say otherwise.
 import ./app { App }
+import ./bests { bests_of }
 import ./game { Game }
-import ./staging { cells_of, encloses, measured, slips }
+import ./staging { cells_of, encloses, is_in_open_water, measured, slips }
 import ./view { duck_cells, type_keys }
 
-data Replay { game: Game, slips: Int, top_speed: Int, longest_boom: F64 }
+data Replay { game: Game, slips: Int, slips_in_open_water: Int, top_speed: Int, longest_boom: F64 }
 
 fn clock(game: Game) -> Text {
   left = game.tide.seconds_left()
   "{left / 60}:{(left % 60).zero_pad(2)}"
 }
 
-// Types each run of keys as the clock first shows its time.
+// Reads a script that's written as "3:00=dl 2:54=s".
+fn script_of(text: Str) -> List<(Str, Str)> { text.words().map(word => (word[..4], word[5..])) }
+
 fn replay(seed: Int, script: [(Str, Str)], until: Str) -> Replay {
-  var app = App.new(seed), typed = 0, slipped = 0, top_speed = 0, longest_boom = 0.0
+  replay_from(App.new(seed), script, until)
+}
+
+// Casts off, and types each run of keys as the clock first shows its time.
+fn replay_from(take app: App, script: [(Str, Str)], until: Str) -> Replay {
+  var typed = 0, slipped = 0, slips_in_open_water = 0, top_speed = 0, longest_boom = 0.0
   type_keys(edit app, "\r")
   while clock(app.game) != until {
     if script.get(typed) is some((time, keys)) and clock(app.game) == time {
@@ -23,12 +32,13 @@ fn replay(seed: Int, script: [(Str, Str)], until: Str) -> Replay {
 
     app.tick()
     slipped += slips(app.game)
+    if is_in_open_water(app.game) { slips_in_open_water += slips(app.game) }
     top_speed = max(top_speed, app.game.sweep.top_speed())
     longest_boom = max(longest_boom, measured(app.game.rig))
   }
 
   expect typed == script.size
-  Replay { game: app.game, slips: slipped, top_speed, longest_boom }
+  Replay { game: app.game, slips: slipped, slips_in_open_water, top_speed, longest_boom }
 }
 
 test "circling a raft at one notch loses no duck" {
@@ -69,4 +79,31 @@ test "a tangle at two notches neither stretches the boom nor whips it" {
   played = replay(2, script, until: "2:24")
   expect played.longest_boom <= 28.0
   expect played.top_speed <= 100
+}
+
+test "steering out of a tight loop at one notch loses no duck, in a north wind" {
+  var app = App.new(545)
+  app.catch_up(bests_of([(:first_spill, :neap, 60)]))
+  app.ask_for(:north_wind)
+  app.choose(:mean)
+  keys = """
+    3:00=dl 2:54=s 2:53=w 2:52=e 2:49=w 2:48=e 2:45=i 2:36=d 2:35=e 2:31=wk 2:30=ei 2:27=k
+    2:26=i 2:25=k 2:24=u 2:23=wi 2:22=eu 2:21=d 2:20=el 2:19=u 2:18=w 2:17=e 2:13=l 2:12=u
+    2:11=i 2:10=du 2:09=e 2:08=l 2:07=u 2:05=i 2:04=u 2:00=i 1:59=lk 1:58=u 1:57=i 1:56=wu
+    1:55=e 1:48=a 1:47=dwj 1:46=au 1:45=ei 1:44=u 1:42=a 1:41=dwj 1:40=asu 1:39=e 1:38=w
+    1:37=as 1:36=j 1:35=eu 1:32=wj 1:31=as 1:30=dd 1:14=aa 1:11=ddll 1:10=jj 1:09=aa
+    1:08=ddli 1:06=jk 1:05=i 1:04=llkk 1:00=aaw
+    """
+  expect replay_from(app, script_of(keys), until: "0:57").slips_in_open_water == 0
+}
+
+test "steering out of a tight loop at one notch loses no duck, on a new player's first job" {
+  keys = """
+    3:00=dl 2:53=s 2:52=w 2:51=e 2:47=d 2:46=aw 2:45=ei 2:44=d 2:43=e 2:41=w 2:40=e 2:37=d
+    2:36=aw 2:35=e 2:28=j 2:27=l 2:26=j 2:25=u 2:23=l 2:22=u 2:19=i 2:18=u 2:14=i 2:13=u
+    2:06=ali 2:05=eu 2:02=w 2:01=e 1:55=w 1:54=e 1:48=i 1:47=u 1:43=l 1:42=ji 1:41=u 1:39=a
+    1:38=e 1:37=i 1:36=u 1:31=w 1:30=dsi 1:27=aasjkk 1:24=ddwwlii 1:15=aassjkk 1:06=wi
+    1:03=wllk 0:55=jjii 0:54=sk 0:53=ddwli 0:52=ajk 0:51=i 0:50=all 0:49=d 0:48=asu
+    """
+  expect replay(300, script_of(keys), until: "0:44").slips_in_open_water == 0
 }
