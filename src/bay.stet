@@ -9,6 +9,7 @@ pub const net_x = 8.0
 pub const harbor_mouth_x = 20.0
 pub const harbor_north = 11.0
 pub const harbor_south = 33.0
+pub const shelter_x = 24.0  // From here east, the tide runs at its full strength.
 
 // Where ducks come out of the container.
 pub const crack = vec(50.0, 8.8)

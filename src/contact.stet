@@ -106,7 +106,7 @@ fn try_tick(
 
 // The boom's damping keeps it well short of this, but doesn't guarantee to.
 fn is_whipping(rig: Rig, sweep: Sweep) -> Bool {
-  max(rig.left.notches(), rig.right.notches()) <= 2 and sweep.top_speed() > whip_speed
+  rig.notches() <= 2 and sweep.top_speed() > whip_speed
 }
 
 // The fastest that a link can go and still hold this duck.

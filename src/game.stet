@@ -27,11 +27,14 @@ pub type Game {
   pub readonly sweep: Sweep,  // how the boom moved in the last tick
   pub readonly splashes: List<Splash> = [],
   pub readonly slipped: Set<Int> = Set(),  // the ducks that have gone under, by place in the flock
+  is_rushed: Bool = false,  // whether unsafe towing put the boom over the limit, and it still is
   duck_width: F64 = raft.squeezed_width,
   rng: random.Rng,
 }
   // The limit that holds the ducks, and that's shown, is 1.5 knots on Worn boom and otherwise 2.0.
   claim @sweep.limit == if @job is :worn_boom { 15 } else { 20 }
+
+  claim if @is_rushed { @sweep.top_speed() > @sweep.limit }
 
 pub fn Game.new(strength: Strength, seed: Int, job: Job = :first_spill) -> Game {
   var rng = random.new(seed)
@@ -79,6 +82,11 @@ pub fn Game.step(edit self) {
     @sweep.allows(bay.crack, @flock.ducks[index].motion.position)
   }
 
+  // One notch is safe however the boom is tangled, except on Worn boom.
+  claim if @job is not :worn_boom and @rig.left.notches() <= 1 and @rig.right.notches() <= 1 {
+    was_safe(old self, self)
+  }
+
   // At two notches or less, a boom that moves never reads over 10 knots.
   claim if not (old self).is_over() { contact.never_whips(old @rig, @rig, @sweep) }
 
@@ -109,8 +117,10 @@ pub fn Game.step(edit self) {
   @tide.tick += 1
   @duck_width = raft.width_after(@duck_width, @rig.joints)
   wishes = drift.drifted(@flock.ducks, @tide, @job, edit @rng)
+  is_safe = is_safe_towing(@job, @rig) and not @is_rushed
   outcome = contact.settle(@rig, @tide, @job.speed_limit, @flock.ducks, wishes, @duck_width)
   (@rig, @sweep) = (outcome.rig, outcome.sweep)
+  @is_rushed = not is_safe and @sweep.top_speed() > @sweep.limit
   @splashes.retain(splash => @tide.tick - splash.tick < splash_ticks)
   for duck in slips(@sweep, @flock, outcome.motions) {
     @splashes.push(Splash { position: outcome.motions[duck].position, tick: @tide.tick })
@@ -118,6 +128,28 @@ pub fn Game.step(edit self) {
   }
 
   @flock.move_to(outcome.motions)
+}
+
+// Whether the briefing and README.md call this safe in open water.
+fn is_safe_towing(job: Job, rig: Rig) -> Bool { job is not :worn_boom and rig.notches() <= 1 }
+
+// Whether a tick did no harm in open water: no duck went under, and the boom stayed within the
+// limit or stood still. A boom that was rushed has to slow down first.
+spec fn was_safe(before: Game, after: Game) -> Bool {
+  if before.is_over() or before.is_rushed { return true }
+  not after.is_rushed
+    and if before.rig.is_in_open_water() and after.rig.is_in_open_water() {
+      (after.sweep.top_speed() <= after.sweep.limit or identical(after.rig, before.rig.halted()))
+        and every index, duck in before.flock.ducks, link in 0..link_count {
+          if duck.fate is :afloat {
+            not after.sweep.crosses(
+              link,
+              duck.motion.position,
+              after.flock.ducks[index].motion.position,
+            )
+          }
+        }
+    }
 }
 
 // Returns which ducks went under the boom.

@@ -6,8 +6,10 @@ import ./game { Game }
 import ./geometry { vec }
 import ./job { Job }
 import ./rig { Hand, laid_out }
-import ./staging { cells_of, encloses, is_in_open_water, measured, order_notches, slips, with_load }
-import ./tide { Strength, Tide }
+import ./staging {
+  any_tide, cells_of, encloses, is_in_open_water, measured, order_notches, slips, with_load,
+}
+import ./tide { Tide }
 
 // Worn boom doesn't promise that a tangle keeps its load.
 const sound_jobs = [Job.first_spill, Job.north_wind, Job.night_shift]
@@ -21,12 +23,7 @@ fn change_course(edit game: Game, notches: Int, edit rng: random.Rng) {
 
 // Returns a round with a load of any size in the middle of the bay, at any state of any tide.
 fn loaded_anyhow(job: Job, edit rng: random.Rng) -> Game {
-  water = Tide {
-    strength: Strength.all[rng.below(3)],
-    eddy_phase: rng.float() * tau,
-    tick: Size(rng.below(3000)),
-  }
-
+  water = any_tide(edit rng)
   angle = rng.float() * tau
   facing = vec(angle.cos(), angle.sin())
   rig = laid_out(vec(45.0, 23.0) + facing * 4.0, facing, 4.0 + rng.float() * 14.0, water)
@@ -49,6 +46,30 @@ test "in open water, one notch never puts the boom over the limit, or a duck und
   }
 
   expect ticks > 4000  // Otherwise the open water ran out too soon to try the rule.
+}
+
+test "however full a loop is, one notch can work it and let it go without losing a duck" {
+  set_time_limit(120s)
+  (job, batch) = (each(sound_jobs), each(0..4))
+  var ticks = 0
+  for seed in batch * 8..batch * 8 + 8 {
+    var rng = random.stream(seed, Int(job))
+    (water, angle) = (any_tide(edit rng), rng.float() * tau)
+    facing = vec(angle.cos(), angle.sin())
+    rig = laid_out(vec(40.0, 23.0) + facing * 3.0, facing, -3.0, water)
+    var game = with_load(water, rig, 1 + rng.below(200), job)
+    for tick in 0..400 {
+      if tick > 30 and rng.chance(0.02) { change_course(edit game, 1, edit rng) }
+      before = game.rig
+      game.step()
+      if not is_in_open_water(game) { break }
+      expect slips(game) == 0 and game.sweep.top_speed() <= 20
+      expect game.rig.joints != before.halted().joints  // Refusing the tick would keep them too.
+      ticks += 1
+    }
+  }
+
+  expect ticks > 1500  // Otherwise the open water ran out too soon to try the rule.
 }
 
 test "a loop that's pulled tight keeps its whole load, and it's still a raft" {

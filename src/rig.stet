@@ -83,6 +83,17 @@ pub fn Rig.helm(self, hand: Hand) -> Helm {
 
 pub fn Rig.mouth(self) -> F64 { distance(@tug(:left).position, @tug(:right).position) }
 
+// The larger of the two tugs' speeds, as ordered.
+pub fn Rig.notches(self) -> Int { max(@left.notches(), @right.notches()) }
+
+// Whether it's clear of the land and the edge of the sea, and beyond the harbor's shelter.
+pub fn Rig.is_in_open_water(self) -> Bool {
+  @joints.size.all_below(index => {
+    (point, room) = (@joints[index].position, joint_radius(index) + 0.1)
+    bay.clearance(point) > room and bay.shelter_x < point.x < bay.width - room
+  })
+}
+
 // Whether one tug has taken an order, and the other's orders are as they were.
 pub spec fn only_one_obeyed(before: Rig, after: Rig, hand: Hand, command: Command) -> Bool {
   match hand {
@@ -154,8 +165,7 @@ fn substep(
   space(edit joints, 0, link_count, tug_radius * 2.0, boom_length - 0.05)
 
   for index, edit joint in joints {
-    joint.position =
-      keep_in_bounds(joint.position, if is_tug(index) { tug_radius } else { boom_radius })
+    joint.position = keep_in_bounds(joint.position, joint_radius(index))
     joint.velocity = (joint.position - before[index].position) / substep_seconds
   }
 }
@@ -183,6 +193,10 @@ fn space(edit joints: Chain, a: Int, b: Int, least: F64, most: F64) {
 
 pub fn joint_mass(index: Int) -> F64 {
   if is_tug(index) { tug_mass } else { 1.0 }
+}
+
+fn joint_radius(index: Int) -> F64 {
+  if is_tug(index) { tug_radius } else { boom_radius }
 }
 
 // The rig can't enter the pen or put out to sea.

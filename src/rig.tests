@@ -75,9 +75,11 @@ test "whatever the orders, the rig stays afloat and in one piece" (
   }
 }
 
-// Returns a rig that's adrift, with its boom in an arc behind the middle of its mouth.
+// Returns a rig that's adrift, with its boom in an arc behind the middle of its mouth. If `mouth`
+// is negative, the tugs have crossed by that much and the boom is a loop.
 pub fn laid_out(middle: Vec, facing: Vec, mouth: F64, water: Tide) -> Rig {
   var half_angle = math.pi
+  while half_angle.sin() / half_angle * boom_length > mouth { half_angle += 0.001 }
   while half_angle.sin() / half_angle * boom_length < mouth { half_angle -= 0.001 }
   radius = boom_length / 2.0 / half_angle
   var joints = Rig.new().joints

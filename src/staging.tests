@@ -1,12 +1,13 @@
 // Helpers for tests that begin in the middle of a tow.
-import math { pi }
+import math { pi, tau }
+import random
 import ./bay
 import ./flock { Flock, Motion }
 import ./game { Game, staged }
 import ./geometry { Vec, vec }
 import ./job { Job }
 import ./rig { Hand, Rig, link_count }
-import ./tide { Tide }
+import ./tide { Strength, Tide }
 
 pub fn order_notches(edit game: Game, hand: Hand, east: Int, south: Int) {
   game.steer(hand, :stop)
@@ -16,6 +17,14 @@ pub fn order_notches(edit game: Game, hand: Hand, east: Int, south: Int) {
 
   for _ in 0..south.abs() {
     game.steer(hand, if south < 0 { :north } else { :south })
+  }
+}
+
+pub fn any_tide(edit rng: random.Rng) -> Tide {
+  Tide {
+    strength: Strength.all[rng.below(3)],
+    eddy_phase: rng.float() * tau,
+    tick: Size(rng.below(3000)),
   }
 }
 
