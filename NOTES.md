@@ -33,6 +33,8 @@ These hold on every job, except where they say otherwise.
 - A stopped tug drifts with the water. Tugs and the boom can't enter the pen or leave the bay, and hitting land does no damage.
 - Tugs bump each other, but pass over ducks and over the boom.
 - Ducks take up room, and hold the boom open. A loop or fold that closes on them stops closing, and may hold the tugs back until they steer back. They pack down to 0.5 m apart in an open pocket, and swell to 1.1 m over some seconds while the boom crosses itself.
+- While the towing is safe by rule 9, a load that would throw the boom over the limit moves it, and the tugs, only as fast as the limit. A boom that other towing has already put over the limit slows down in its own time, and can lose ducks until it has.
+- Open water is from 4 m outside the harbor's mouth, with the tugs and the boom 10 cm clear of the land and of the sea's edge.
 - If one tug drags the boom out straight past the other, the pocket unrolls, and its load spills from the mouth.
 - Ducks in the container are shown apart, as "To spill". Each is counted from when it spills.
 - The scripted skipper in src/game.tests averages within 10 ducks of 144, 140 and 90 on the three tides of First spill, and a round plays at 20 ticks a second with all 200 ducks afloat.

@@ -7,7 +7,7 @@ import ./geometry { Vec, vec, distance, nearest_fraction }
 import ./raft { Raft, duck_mass, reach, standoff }
 import ./rig { Rig, has_same_orders, link_count }
 import ./sweep { Link, Sweep, Tenths, allows_rest, point_on }
-import ./tide { Tide, tick_seconds }
+import ./tide { Tide, knot, tick_seconds }
 
 // Ducks go under at one of this many speeds, a tenth of a knot apart from the limit up. So a little
 // haste loses a few, and a lot loses them all.
@@ -28,7 +28,8 @@ pub data Outcome { rig: Rig, sweep: Sweep, motions: List<Motion> }
 const tries = 8
 const pinch_weight = 30.0
 
-// `wishes` has the motion that each duck would have if there were no boom.
+// `wishes` has the motion that each duck would have if there were no boom. `is_safe` says that the
+// towing is of a kind that mustn't go over the limit in open water.
 pub fn settle(
   rig: Rig,
   water: Tide,
@@ -36,6 +37,7 @@ pub fn settle(
   ducks: [Duck],
   wishes: [Motion],
   duck_width: F64,
+  is_safe: Bool,
 ) -> Outcome {
   require wishes.size == ducks.size
   claim identical(result.sweep, Sweep.between(rig, result.rig, water, limit))
@@ -43,14 +45,29 @@ pub fn settle(
   claim obeys(result.sweep, ducks, result.motions)
   claim has_same_orders(result.rig, rig)  // even if the tick is refused
   claim never_whips(rig, result.rig, result.sweep)
+  claim if is_safe and rig.is_in_open_water() and result.rig.is_in_open_water() {
+    (result.sweep.top_speed() <= limit or identical(result.rig, rig.halted()))
+      and every index, duck in ducks, link in 0..link_count {
+        if duck.fate is :afloat {
+          not result.sweep.crosses(link, duck.motion.position, result.motions[index].position)
+        }
+      }
+  }
 
   // A duck in a narrow crack of the boom can be too light to hold it open, and have nowhere to go.
   var masses = List.filled(ducks.size, duck_mass)
+  var top_speed: F64? = none
   for _ in 0..tries {
     outcome = try_tick(
-      rig, water, limit, ducks, wishes, masses, duck_width,
+      rig, water, limit, ducks, wishes, masses, duck_width, top_speed,
     ) catch Pinched { duck } {
       masses[duck] *= pinch_weight
+      continue
+    }
+
+    // A packed load is a spring, which can throw the boom much faster than the tugs are going.
+    if is_safe and is_too_fast_in_open_water(rig, outcome) {
+      top_speed = F64(limit) / 10.0 * knot
       continue
     }
 
@@ -79,6 +96,7 @@ fn try_tick(
   wishes: [Motion],
   masses: [F64],
   duck_width: F64,
+  top_speed: F64?,
 ) -> Outcome {
   require wishes.size == ducks.size
   claim if succeeds {
@@ -89,7 +107,7 @@ fn try_tick(
   }
 
   var load = Raft(rig.joints, ducks, wishes, masses, duck_width, (_, _) => true)
-  var next = rig.advanced(water, edit load)
+  var next = rig.advanced(water, edit load, top_speed)
   var sweep = Sweep.between(rig, next, water, limit)
   if sweep.top_speed() > limit {
     load = Raft(rig.joints, ducks, wishes, masses, duck_width, (link, duck) => {
@@ -97,11 +115,17 @@ fn try_tick(
       was_pinched or sweep.speeds[link] <= holding_speed(limit, duck)
     })
 
-    next = rig.advanced(water, edit load)
+    next = rig.advanced(water, edit load, top_speed)
     sweep = Sweep.between(rig, next, water, limit)
   }
 
   Outcome { rig: next, sweep, motions: place_all(sweep, ducks, load.amend(wishes)) }
+}
+
+fn is_too_fast_in_open_water(rig: Rig, outcome: Outcome) -> Bool {
+  outcome.sweep.top_speed() > outcome.sweep.limit
+    and rig.is_in_open_water()
+    and outcome.rig.is_in_open_water()
 }
 
 // The boom's damping keeps it well short of this, but doesn't guarantee to.

@@ -22,7 +22,7 @@ fn Tow.run(edit self, left: [Command], right: [Command], seconds: Int) {
   for _ in 0..seconds * tide.ticks_per_second {
     @width = raft.width_after(@width, @rig.joints)
     wishes = drift.drifted(@ducks, high_water, :first_spill, edit @rng)
-    outcome = settle(@rig, high_water, 20, @ducks, wishes, @width)
+    outcome = settle(@rig, high_water, 20, @ducks, wishes, @width, is_safe: false)
     @rig = outcome.rig
     for index, edit duck in @ducks { duck.motion = outcome.motions[index] }
   }

@@ -118,7 +118,8 @@ pub fn Game.step(edit self) {
   @duck_width = raft.width_after(@duck_width, @rig.joints)
   wishes = drift.drifted(@flock.ducks, @tide, @job, edit @rng)
   is_safe = is_safe_towing(@job, @rig) and not @is_rushed
-  outcome = contact.settle(@rig, @tide, @job.speed_limit, @flock.ducks, wishes, @duck_width)
+  outcome =
+    contact.settle(@rig, @tide, @job.speed_limit, @flock.ducks, wishes, @duck_width, is_safe)
   (@rig, @sweep) = (outcome.rig, outcome.sweep)
   @is_rushed = not is_safe and @sweep.top_speed() > @sweep.limit
   @splashes.retain(splash => @tide.tick - splash.tick < splash_ticks)

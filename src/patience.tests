@@ -125,3 +125,16 @@ test "two notches never stretches the boom past 28 m or reads over 10 knots, lan
     }
   }
 }
+
+test "a boom that's been raced still takes a moment to slow down, and loses ducks meanwhile" {
+  water = Tide { strength: :neap, eddy_phase: 0.0, tick: 1100 }
+  var game = with_load(water, laid_out(vec(45.0, 22.0), vec(1.0, 0.0), 8.0, water), 60)
+  for hand in Hand.all { order_notches(edit game, hand, 3, 0) }
+  while game.sweep.top_speed() < 28 { game.step() }
+  slipped = game.slipped.size
+  for hand in Hand.all { order_notches(edit game, hand, 1, 0) }
+  for _ in 0..3 { game.step() }
+  expect game.sweep.top_speed() > 20 and game.slipped.size > slipped
+  for _ in 0..20 { game.step() }
+  expect game.sweep.top_speed() <= 20
+}

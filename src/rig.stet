@@ -115,12 +115,13 @@ pub fn Rig.steer(edit self, hand: Hand, command: Command) {
   }
 }
 
-// Returns where the rig will be in a tick, and moves the raft on with it.
-pub fn Rig.advanced(self, water: Tide, edit raft: Raft) -> Rig {
+// Returns where the rig will be in a tick, and moves the raft on with it. With a `top_speed`, no
+// joint goes faster than that through the water, unless it runs into something.
+pub fn Rig.advanced(self, water: Tide, edit raft: Raft, top_speed: F64? = none) -> Rig {
   var joints = @joints
   currents = @joints.map(joint => water.current(joint.position))
   for step in 1..=substeps {
-    substep(edit joints, edit raft, @left, @right, currents, F64(step) / F64(substeps))
+    substep(edit joints, edit raft, @left, @right, currents, top_speed, F64(step) / F64(substeps))
   }
 
   // The solver only approximates the boom's pull and the land's push, so this has the last word.
@@ -145,6 +146,7 @@ fn substep(
   left: Helm,
   right: Helm,
   currents: [Vec],
+  top_speed: F64?,
   progress: F64,
 ) {
   before = joints
@@ -163,10 +165,26 @@ fn substep(
   for link in 0..link_count { space(edit joints, link, link + 1, link_length, link_length) }
   for link in reverse 0..link_count { space(edit joints, link, link + 1, link_length, link_length) }
   space(edit joints, 0, link_count, tug_radius * 2.0, boom_length - 0.05)
+  if top_speed is some(speed) { hold_back(edit joints, before, currents, speed) }
 
   for index, edit joint in joints {
     joint.position = keep_in_bounds(joint.position, joint_radius(index))
     joint.velocity = (joint.position - before[index].position) / substep_seconds
+  }
+}
+
+// Shortens each joint's move through the water until the fastest is at `top_speed`. They're all
+// shortened in proportion, so the links keep their length.
+fn hold_back(edit joints: Chain, before: Chain, currents: [Vec], top_speed: F64) {
+  adrift =
+    List.filled_by(joints.size, index => before[index].position + currents[index] * substep_seconds)
+  var fastest = top_speed
+  for index, joint in joints {
+    fastest = max(fastest, distance(adrift[index], joint.position) / substep_seconds)
+  }
+
+  for index, edit joint in joints {
+    joint.position = adrift[index].mix(joint.position, top_speed / fastest)
   }
 }
 
