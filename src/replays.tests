@@ -20,8 +20,9 @@ fn replay(seed: Int, script: [(Str, Str)], until: Str) -> Replay {
   replay_from(App.new(seed), script, until)
 }
 
-// Casts off, and types each run of keys as the clock first shows its time.
-fn replay_from(take app: App, script: [(Str, Str)], until: Str) -> Replay {
+// Casts off, and types each run of keys as the clock first shows its time. What happens before
+// `since` isn't counted.
+fn replay_from(take app: App, script: [(Str, Str)], until: Str, since: Str = "3:00") -> Replay {
   var typed = 0, slipped = 0, slips_in_open_water = 0, top_speed = 0, longest_boom = 0.0
   type_keys(edit app, "\r")
   while clock(app.game) != until {
@@ -31,6 +32,7 @@ fn replay_from(take app: App, script: [(Str, Str)], until: Str) -> Replay {
     }
 
     app.tick()
+    if clock(app.game) > since { continue }
     slipped += slips(app.game)
     if is_in_open_water(app.game) { slips_in_open_water += slips(app.game) }
     top_speed = max(top_speed, app.game.sweep.top_speed())
@@ -106,4 +108,27 @@ test "steering out of a tight loop at one notch loses no duck, on a new player's
     1:03=wllk 0:55=jjii 0:54=sk 0:53=ddwli 0:52=ajk 0:51=i 0:50=all 0:49=d 0:48=asu
     """
   expect replay(300, script_of(keys), until: "0:44").slips_in_open_water == 0
+}
+
+test "a full pocket with crossed ends can be towed straight at two notches" {
+  keys = """
+    3:00=ddll 2:56=e 2:52=jii 2:49=dk 2:47=j 2:45=el 2:41=u 2:35=w 2:33=e 2:21=i 2:19=u
+    2:13=li 2:11=u 1:59=dw 1:57=ei 1:55=u 1:49=w 1:47=e 1:39=dj 1:36=eu 1:31=asj 1:28=eu
+    1:23=li 1:22=u 1:19=wwii 1:13=eu
+    """
+  played = replay_from(App.new(465), script_of(keys), until: "1:12", since: "1:19")
+  expect played.top_speed <= 20 and played.slips == 0
+}
+
+test "so can a fuller one, on a slanting course" {
+  keys = """
+    3:00=ddll 2:56=w 2:55=as 2:54=e 2:52=w 2:51=e 2:50=jii 2:49=dw 2:48=l 2:47=e 2:45=jk
+    2:44=dwu 2:42=e 2:39=w 2:38=e 2:35=si 2:34=e 2:32=u 2:26=i 2:25=du 2:24=e 2:21=li 2:20=u
+    2:16=wli 2:15=eu 2:09=w 2:08=e 2:03=dw 2:02=e 1:59=wli 1:58=eu 1:54=i 1:53=u 1:49=i
+    1:48=u 1:43=i 1:42=au 1:41=e 1:39=w 1:38=e 1:36=aw 1:35=e 1:32=aw 1:31=j 1:30=eu
+    1:19=dwj 1:16=a 1:15=a 1:14=ei 1:13=u 1:12=sjk 1:10=i 1:09=a 1:08=i 1:06=eu 1:05=asj
+    1:01=w 1:00=eu 0:58=aawwjjii 0:52=eu
+    """
+  played = replay_from(App.new(224), script_of(keys), until: "0:51", since: "0:58")
+  expect played.top_speed <= 20 and played.slips == 0
 }
