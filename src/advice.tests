@@ -1,11 +1,12 @@
 // The briefing and README.md say that two notches is safe for a straight tow in open water, with
 // the boom trailing behind, or one notch on Worn boom. These tests hold them to it.
 import math { pi, tau }
+import random
 import ./game { Game }
 import ./geometry { Vec, vec }
 import ./job { Job }
 import ./rig { Hand, folded, laid_out }
-import ./staging { encloses, is_in_open_water, order_notches, with_load }
+import ./staging { any_tide, encloses, is_in_open_water, order_notches, slips, with_load }
 import ./tide { Tide }
 
 // Every order, east and south, that puts two arrows off the bow.
@@ -14,6 +15,8 @@ const two_notches = List
   .filter(((east, south)) => east.abs() == 2 or south.abs() == 2)
 
 expect two_notches.size == 16
+
+const one_notch = [(1, 0), (1, 1), (0, 1), (-1, 1), (-1, 0), (-1, -1), (0, -1), (1, -1)]
 
 const flood = Tide { strength: :neap, eddy_phase: 0.0, tick: 0 }
 const slack = Tide { strength: :mean, eddy_phase: 2.0, tick: 1100 }
@@ -93,7 +96,7 @@ test "a closed pocket stays within the limit at the end of a spring ebb" {
 
 test "on Worn boom, one notch stays within the limit on every heading, and keeps its load" {
   set_time_limit(120s)
-  orders = each([(1, 0), (1, 1), (0, 1), (-1, 1), (-1, 0), (-1, -1), (0, -1), (1, -1)])
+  orders = each(one_notch)
   heading = heading_of(orders)
   late_ebb = Tide { strength: :spring, eddy_phase: 4.71, tick: 3400 }
   for water in [flood, slack, ebb, late_ebb] {
@@ -103,4 +106,46 @@ test "on Worn boom, one notch stays within the limit on every heading, and keeps
       expect game.flock.ducks[..load].all(duck => encloses(game.rig, duck.motion.position))
     }
   }
+}
+
+test "a straight tow from rest stays within the limit, whatever the load and the mouth" {
+  set_time_limit(120s)
+  (job, batch) = (each(Job.all), each(0..4))
+  limit = if job is :worn_boom { 15 } else { 20 }
+  var ticks = 0
+  for seed in batch * 12..batch * 12 + 12 {
+    var rng = random.stream(seed, Int(job))
+    orders = if job is :worn_boom { one_notch[rng.below(8)] } else { two_notches[rng.below(16)] }
+    (water, heading, skew) =
+      (any_tide(edit rng), heading_of(orders), (rng.float() - 0.5) * pi / 2.0)
+    mouth = if rng.chance(0.7) { -3.0 } else { 3.0 + rng.float() * 19.0 }
+    facing = heading.rotate(vec(skew.cos(), skew.sin()))
+    rig = laid_out(vec(45.0 - heading.x * 7.5, 22.0), facing, mouth, water)
+    var game = with_load(water, rig, 1 + rng.below(200), job)
+
+    // The load spreads out, and swells if it's in a loop.
+    for _ in 0..30 + rng.below(130) { game.step() }
+    if game.sweep.top_speed() > limit { continue }  // It isn't at rest.
+    for hand in Hand.all { order_notches(edit game, hand, orders.0, orders.1) }
+    for _ in 0..120 {
+      before = game.rig
+      game.step()
+      if not is_in_open_water(game) { break }
+      expect slips(game) == 0 and game.sweep.top_speed() <= limit
+      expect game.rig.joints != before.halted().joints  // Refusing the tick would keep them too.
+      ticks += 1
+    }
+  }
+
+  expect ticks > 600  // Otherwise the open water ran out too soon to try the rule.
+}
+
+test "two notches can still lose ducks if one tug turns across the other" {
+  var game = with_load(slack, laid_out(vec(42.0, 22.0), vec(1.0, 0.0), 16.0, slack), 60)
+  for hand in Hand.all { order_notches(edit game, hand, 2, 0) }
+  for _ in 0..60 { game.step() }
+  slipped = game.slipped.size
+  order_notches(edit game, :left, 0, 2)
+  while game.slipped.size == slipped and is_in_open_water(game) { game.step() }
+  expect is_in_open_water(game)
 }

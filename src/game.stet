@@ -87,6 +87,12 @@ pub fn Game.step(edit self) {
     was_safe(old self, self)
   }
 
+  // So is a straight tow at two notches, or at one on Worn boom.
+  claim if (old @rig).is_towing_straight()
+      and @rig.left.notches() <= if @job is :worn_boom { 1 } else { 2 } {
+    was_safe(old self, self)
+  }
+
   // At two notches or less, a boom that moves never reads over 10 knots.
   claim if not (old self).is_over() { contact.never_whips(old @rig, @rig, @sweep) }
 

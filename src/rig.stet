@@ -86,6 +86,14 @@ pub fn Rig.mouth(self) -> F64 { distance(@tug(:left).position, @tug(:right).posi
 // The larger of the two tugs' speeds, as ordered.
 pub fn Rig.notches(self) -> Int { max(@left.notches(), @right.notches()) }
 
+// Whether both tugs are under way on the same orders, with the boom trailing behind them.
+pub fn Rig.is_towing_straight(self) -> Bool {
+  mouth = @tug(:left).position.mix(@tug(:right).position, 0.5)
+  (@left.east, @left.south) == (@right.east, @right.south)
+    and not @left.is_stopped()
+    and @joints.sum(joint => (joint.position - mouth).dot(@left.heading)) < 0.0
+}
+
 // Whether it's clear of the land and the edge of the sea, and beyond the harbor's shelter.
 pub fn Rig.is_in_open_water(self) -> Bool {
   @joints.size.all_below(index => {
