@@ -13,7 +13,7 @@ These hold on every job, except where they say otherwise.
 5. Each hand's keys steer only that hand's tug.
 6. Tugs and ducks stay off the land.
 7. Every round ends, and careful towing pens more ducks than racing or doing nothing.
-8. Two notches keeps the boom within the limit on a straight tow in open water, on any heading and at any moment of any tide, while it trails behind. On Worn boom, it's one notch that does.
+8. Two notches keeps the boom within the limit on a straight tow in open water, on any heading and at any moment of any tide, while it trails behind, whatever the load and the mouth. On Worn boom, it's one notch that does.
 9. In open water, with neither tug above one notch, no duck goes under because the boom squeezed it or snagged on it. On the neap tide, land and all, at most 1 in 100 drawn runs at one notch loses ten ducks or more. Neither covers Worn boom.
 10. The boom never measures more than 28 m along its links, and no tangle jams the tugs.
 11. In a round where neither tug is ever above two notches, the gauge never reads over 10 knots. It always shows the true speed.
@@ -33,7 +33,8 @@ These hold on every job, except where they say otherwise.
 - A stopped tug drifts with the water. Tugs and the boom can't enter the pen or leave the bay, and hitting land does no damage.
 - Tugs bump each other, but pass over ducks and over the boom.
 - Ducks take up room, and hold the boom open. A loop or fold that closes on them stops closing, and may hold the tugs back until they steer back. They pack down to 0.5 m apart in an open pocket, and swell to 1.1 m over some seconds while the boom crosses itself.
-- While the towing is safe by rule 9, a load that would throw the boom over the limit moves it, and the tugs, only as fast as the limit. A boom that other towing has already put over the limit slows down in its own time, and can lose ducks until it has.
+- While the towing is safe by rule 8 or 9, a load that would throw the boom over the limit moves it, and the tugs, only as fast as the limit. A boom that other towing has already put over the limit slows down in its own time, and can lose ducks until it has.
+- A tow is straight while both tugs have the same orders. The boom trails behind while it lies, on average, astern of the middle of its mouth.
 - Open water is from 4 m outside the harbor's mouth, with the tugs and the boom 10 cm clear of the land and of the sea's edge.
 - If one tug drags the boom out straight past the other, the pocket unrolls, and its load spills from the mouth.
 - Ducks in the container are shown apart, as "To spill". Each is counted from when it spills.

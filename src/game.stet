@@ -138,7 +138,15 @@ pub fn Game.step(edit self) {
 }
 
 // Whether the briefing and README.md call this safe in open water.
-fn is_safe_towing(job: Job, rig: Rig) -> Bool { job is not :worn_boom and rig.notches() <= 1 }
+fn is_safe_towing(job: Job, rig: Rig) -> Bool {
+  match (job, rig.notches()) {
+    (:worn_boom, 1) => rig.is_towing_straight()
+    (:worn_boom, _) => false
+    (_, 0 | 1) => true
+    (_, 2) => rig.is_towing_straight()
+    else => false
+  }
+}
 
 // Whether a tick did no harm in open water: no duck went under, and the boom stayed within the
 // limit or stood still. A boom that was rushed has to slow down first.
