@@ -249,6 +249,20 @@ test "two notches on a diagonal doesn't trip the gauge" {
   for _ in 0..60 { expect not player.wait(tick).contains("TOO FAST") }
 }
 
+test "no round starts with a false alarm" {
+  set_time_limit(120s)
+  (job, strength) = (each(Job.all), each(tide.Strength.all))
+  for seed in 1..=4 {
+    var game = Game.new(strength, seed, job)
+    for _ in 0..=40 {
+      screen = screen_of(game)
+      expect screen[1].words().get(1)?.to_float() is some(knots) and knots <= 1.0
+      expect screen.all(line => not line.contains("TOO FAST") and not line.contains("≈"))
+      game.step()
+    }
+  }
+}
+
 test "the tide and its clock are shown" {
   var player = Player.new()
   expect player.screen().contains("Flood ← 0.3 kn  3:00")
