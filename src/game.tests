@@ -32,6 +32,18 @@ test "left alone, the container empties and the ebb takes nearly every duck" {
   expect game.flock.in_container == 0 and game.flock.tally().at_sea >= 170
 }
 
+test "with no orders, the boom stays at 1.0 knot or less for two seconds, whatever the currents" (
+  strength: Strength,
+  seed: Int,
+  job: Job,
+) {
+  var game = Game.new(strength, seed, job)
+  for _ in 0..=40 {
+    expect game.sweep.top_speed() <= 10
+    game.step()
+  }
+}
+
 test "25 ducks spill in the first five seconds of every 15, until all 200 are out" {
   set_time_limit(120s)
   var game = Game.new(:spring, 3)

@@ -32,6 +32,11 @@ fn towing_with_mouth(mouth: F64) -> Rig {
   rig
 }
 
+test "the boom is laid out with no strain in any link" {
+  (joints, link) = (Rig.new().joints, each(0..link_count))
+  expect distance(joints[link].position, joints[link + 1].position).is_near(1.3, 1e-6)
+}
+
 test "a towed boom bellies into a pocket behind the tugs" {
   rig = towing_with_mouth(14.0)
   expect rig.joints[link_count / 2].position.x < rig.tug(each(Hand.all)).position.x - 8.0
