@@ -22,6 +22,7 @@ These hold on every job, except where they say otherwise.
 14. A job can be played only once its stars are earned, and only finished rounds earn them.
 15. The options on a score always name the job, tide and currents of the round that was just played.
 16. Starting the game, with any options, leaves the logbook as it was.
+17. With no orders given, the boom stays at 1.0 knot or less for a round's first two seconds.
 
 ## Other rules
 - The speed of each of the boom's 20 links is that of its slowest spot, to the nearest tenth of a knot. So a link that swings about one end holds its ducks. The gauge shows the fastest link. Exactly the limit holds every duck.

@@ -1,5 +1,4 @@
 // The two tugs and the boom between them: a chain of stiff links, with a tug as each end joint.
-import math
 import ./bay
 import ./geometry { Vec, vec, distance }
 import ./helm { Command, Helm, has_obeyed }
@@ -55,12 +54,18 @@ fn length_of(joints: Chain) -> F64 {
   length
 }
 
-// Lays the boom out in a half circle outside the harbor, with its mouth to the east.
+// Half the angle of the arc whose links have their own length, and whose ends are 16 m apart. Any
+// strain in a link would jerk the boom in the first tick.
+const half_arc = 1.62444735
+const arc_radius = link_length / 2.0 / (half_arc / F64(link_count)).sin()
+
+// Lays the boom out in that arc outside the harbor, with its mouth to the east.
 pub fn Rig.new() -> Rig {
   var joints = [Joint { position: vec(32.0, 14.0) }; link_count + 1]
   for index in 1..link_count {
-    angle = F64(index) / F64(link_count) * math.pi
-    joints[index].position = vec(32.0 - angle.sin() * 8.4, 22.0 - angle.cos() * 8.0)
+    angle = half_arc * (F64(index * 2) / F64(link_count) - 1.0)
+    joints[index].position =
+      vec(32.0, 22.0) + vec(half_arc.cos() - angle.cos(), angle.sin()) * arc_radius
   }
 
   joints[link_count].position = vec(32.0, 30.0)

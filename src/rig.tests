@@ -1,3 +1,5 @@
+import math
+
 const high_water = Tide { strength: :mean, eddy_phase: 0.0, tick: 1100 }
 
 type Ticks = Int where 0 <= it <= 60
