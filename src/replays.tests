@@ -4,7 +4,7 @@ import ./app { App }
 import ./bests { bests_of }
 import ./game { Game }
 import ./staging { cells_of, encloses, is_in_open_water, measured, slips }
-import ./view { duck_cells, type_keys }
+import ./view { duck_cells, held_shown, type_keys }
 
 data Replay { game: Game, slips: Int, slips_in_open_water: Int, top_speed: Int, longest_boom: F64 }
 
@@ -131,4 +131,29 @@ test "so can a fuller one, on a slanting course" {
     """
   played = replay_from(App.new(224), script_of(keys), until: "0:51", since: "0:58")
   expect played.top_speed <= 20 and played.slips == 0
+}
+
+const narrow_mouth_at_the_net = "3:00=ddll 2:48=eu 2:38=aajj 2:30=dsli 2:25=wk 2:17=eu"
+
+test "a load that's caught at the net is counted on the screen, until the last of it is in" {
+  set_time_limit(120s)
+  apart = narrow_mouth_at_the_net + " 1:47=wk 1:42=eu"
+  games = [
+    replay(2, script_of(narrow_mouth_at_the_net), until: "1:47").game,
+    replay(2, script_of(apart), until: "1:30").game,
+    replay(2, script_of(apart + " 1:30=wk"), until: "1:15").game,
+  ]
+
+  // All 24 that were towed in are accounted for.
+  shown = games.map(game => held_shown(game))
+  for index, game in games {
+    expect game.flock.tally().penned + (shown[index] else 0) == 24
+  }
+
+  expect shown is [some(at_first), some(later), none] and at_first > later
+}
+
+test "a load behind a wide mouth is all penned, and nothing is said of held ducks" {
+  game = replay(2, script_of("3:00=ddll 2:48=eu 2:38=aajj 2:17=eu"), until: "2:10").game
+  expect game.flock.tally().penned == 24 and held_shown(game) is none
 }

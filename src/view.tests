@@ -151,6 +151,15 @@ pub fn duck_cells(game: Game) -> Set<(Int, Int)> {
   cells
 }
 
+// The number of held ducks that an 80 by 24 screen gives, read without its colors.
+pub fn held_shown(game: Game) -> Int? {
+  line = try screen_of(game).first_where(line => line.contains("held") or line.contains("apart"))
+  [.., digits, noun, "held:", "drive", "the", "tugs", "apart"] = line.words().list()
+    else panic("it isn't whole: {line}")
+  expect noun == if digits == "1" { "duck" } else { "ducks" }
+  digits.to_int() else panic("it has no number: {line}")
+}
+
 test "each fate has its own count, and each tug its own orders" {
   var game = staged(Tide { strength: :neap, eddy_phase: 0.0 }, Rig.new(), settled(101, 20, 3))
   order_notches(edit game, :left, -3, 1)
