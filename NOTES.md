@@ -23,6 +23,7 @@ These hold on every job, except where they say otherwise.
 15. The options on a score always name the job, tide and currents of the round that was just played.
 16. Starting the game, with any options, leaves the logbook as it was.
 17. With no orders given, the boom stays at 1.0 knot or less for a round's first two seconds.
+18. The screen shows the true number of held ducks whenever there are any, and no such message otherwise.
 
 ## Other rules
 - The speed of each of the boom's 20 links is that of its slowest spot, to the nearest tenth of a knot. So a link that swings about one end holds its ducks. The gauge shows the fastest link. Exactly the limit holds every duck.
@@ -38,6 +39,7 @@ These hold on every job, except where they say otherwise.
 - A tow is straight while both tugs have the same orders. The boom trails behind while it lies, on average, astern of the middle of its mouth.
 - Open water is from 4 m outside the harbor's mouth, with the tugs and the boom 10 cm clear of the land and of the sea's edge.
 - If one tug drags the boom out straight past the other, the pocket unrolls, and its load spills from the mouth.
+- A duck is held once it has ended 100 ticks in a row afloat within 5 m of the net. A pause neither counts nor breaks the run. The message takes the place of the hints on the bottom row, and stays behind the pause and the score.
 - Ducks in the container are shown apart, as "To spill". Each is counted from when it spills.
 - The scripted skipper in src/game.tests averages within 10 ducks of 144, 140 and 90 on the three tides of First spill, and a round plays at 20 ticks a second with all 200 ducks afloat.
 - Alt and a key counts as Esc, since a terminal sends them alike. The key itself then counts only if it's a steering key.

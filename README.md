@@ -57,6 +57,7 @@ Tap the keys, and don't hold them. Each tap adds a notch of speed that way, up t
 - Ducks hold the boom open, so at one notch in open water a tangle won't wring them out. A full loop holds the tugs back, and steering back slackens it.
 - Wherever a whole link of the boom goes over 2.0 knots through the water it turns to foam (`≈`), and ducks start to slip under.
 - Bring the tugs up to the net and wait a moment. The harbor draws the load into the pen.
+- Waiting isn't enough behind a narrow mouth, where the boom can fold shut on ducks and hide them. A duck that has been within 5 m of the net for 5 seconds is held, and the bottom row then says, for example, "13 ducks held: drive the tugs apart". Drive them apart along the net until the fold has pulled out and the message goes. Held ducks still count as afloat.
 
 ## The jobs
 60, 110 and 160 penned ducks earn one, two and three stars. Each job keeps a best score for each tide, and the stars of those twelve bests add up to yours, 36 at most.

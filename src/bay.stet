@@ -86,6 +86,10 @@ pub fn is_in_harbor(point: Vec) -> Bool {
 
 pub fn is_in_pen(point: Vec) -> Bool { point.x < net_x and harbor_north <= point.y <= harbor_south }
 
+pub fn distance_to_net(point: Vec) -> F64 {
+  distance(point, nearest_on_segment(point, vec(net_x, harbor_north), vec(net_x, harbor_south)))
+}
+
 test "there's open water from the pen to the sea" {
   point = vec(F64(each(2..80)), 22.0)
   expect clearance(point) > 0.0 and ground_at(point) is none

@@ -1,14 +1,20 @@
 // The ducks, and the count of what has become of them. A duck keeps its place in the list for good.
 import ./bay
 import ./geometry { Vec }
+import ./tide { ticks_per_second }
 
 pub const cargo = 200
+
+// The harbor draws a free duck into the pen well within this time, from this close to the net.
+const holding_ticks = 5 * ticks_per_second
+const holding_reach = 5.0
 
 pub type Fate = afloat | penned | at_sea
 
 pub data Motion { position: Vec, velocity: Vec }
 
-pub data Duck { motion: Motion, fate: Fate }
+// `ticks_at_net` says for how many ticks in a row it has been afloat near the net.
+pub data Duck { motion: Motion, fate: Fate, ticks_at_net: Size = 0 }
 
 pub data Tally { afloat: Int, penned: Int, at_sea: Int }
 
@@ -41,6 +47,20 @@ pub fn Flock.tally(self) -> Tally {
   tally
 }
 
+// How many of the afloat ducks are stuck at the net, as they are in a fold of the boom.
+pub fn Flock.held(self) -> Int {
+  claim result == @ducks.count(duck => duck.ticks_at_net >= 100)
+
+  @ducks.count(duck => duck.ticks_at_net >= holding_ticks)
+}
+
+// Whether a duck's time at the net has gone up by a tick if it's afloat within 5 m of it, and has
+// otherwise started again.
+pub spec fn is_timed(before: Duck, after: Duck) -> Bool {
+  is_at_net = after.fate is :afloat and bay.distance_to_net(after.motion.position) <= 5.0
+  after.ticks_at_net == if is_at_net { before.ticks_at_net + 1 } else { 0 }
+}
+
 pub fn Flock.spill(edit self, motion: Motion) {
   require @in_container > 0
   proved require bay.is_water(motion.position)
@@ -50,7 +70,7 @@ pub fn Flock.spill(edit self, motion: Motion) {
   @ducks.push(Duck { motion, fate: :afloat })
 }
 
-// Gives each duck its new motion, and settles the fate of those that have left the bay.
+// Gives each duck its motion after a tick, and settles the fate of those that have left the bay.
 pub fn Flock.move_to(edit self, motions: [Motion]) {
   require motions.size == @ducks.size
   proved require every motion in motions { bay.is_water(motion.position) }
@@ -59,11 +79,14 @@ pub fn Flock.move_to(edit self, motions: [Motion]) {
     identical(@ducks[index].motion, motions[index])
       and @ducks[index].fate
         == if before.fate is :afloat { fate_at(motions[index].position) } else { before.fate }
+      and is_timed(before, @ducks[index])
   }
 
   for index, edit duck in @ducks {
     duck.motion = motions[index]
     if duck.fate is :afloat { duck.fate = fate_at(duck.motion.position) }
+    is_at_net = duck.fate is :afloat and bay.distance_to_net(duck.motion.position) <= holding_reach
+    duck.ticks_at_net = if is_at_net { duck.ticks_at_net + 1 } else { 0 }
   }
 }
 

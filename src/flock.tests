@@ -13,3 +13,17 @@ test "a duck is penned past the net and lost past the bay's mouth, and neither i
   expect flock.ducks.map(duck => duck.fate) == [:penned, :at_sea, :afloat]
   expect flock.in_container == 197
 }
+
+test "a duck is held after 100 ticks in a row within 5 m of the net, and still counts as afloat" {
+  var flock = Flock.new()
+  for _ in 0..4 { flock.spill(at(50.0)) }
+  for tick in 1..=160 {
+    stray = if tick == 50 { 13.1 } else { 9.0 }
+    flock.move_to([at(13.0), at(13.1), at(stray), at(7.9)])
+    expect flock.held() == if tick < 100 { 0 } else if tick < 150 { 1 } else { 2 }
+  }
+
+  expect flock.tally().afloat == 3
+  flock.move_to([at(13.1), at(13.1), at(7.9), at(7.9)])
+  expect flock.held() == 0
+}

@@ -5,7 +5,7 @@ import ./bay
 import ./bests { Score }
 import ./contact
 import ./drift
-import ./flock { Flock, Motion }
+import ./flock { Flock, Motion, is_timed }
 import ./geometry { Vec }
 import ./helm { Command }
 import ./job { Job }
@@ -100,6 +100,11 @@ pub fn Game.step(edit self) {
   claim @flock.ducks.size >= (old @flock.ducks).size
   claim every index, duck in old @flock.ducks {
     if duck.fate is not :afloat { @flock.ducks[index].fate == duck.fate }
+  }
+
+  // Each tick of play counts toward a duck's being held.
+  claim if not (old self).is_over() {
+    every index, duck in old @flock.ducks { is_timed(duck, @flock.ducks[index]) }
   }
 
   // Both tugs' orders stand.

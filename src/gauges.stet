@@ -62,6 +62,17 @@ pub fn helm_gauge(hand: Hand, orders: Helm) -> List<Run> {
   ]
 }
 
+const key_hints = "e u stop one  Space stop both  p pause"
+
+// The boom and the hulls can hide held ducks, so they're told of in place of the keys' hints.
+pub fn hints(flock: Flock) -> List<Run> {
+  held = flock.held()
+  if held == 0 { return [plain(key_hints)] }
+  text = "{held.with_noun("duck", "ducks")} held: drive the tugs apart"
+  style = Style { color: duck_color, bold: true, reverse: true }
+  [plain(" ".repeat(key_hints.size - text.size)), Run { text, style }]
+}
+
 fn notch_arrows(notch: Notch, backward: Str, forward: Str) -> Text {
   (if notch < 0 { backward } else { forward }).repeat(notch.abs())
 }

@@ -43,7 +43,8 @@ test "the screen has the true number of held ducks whenever there are any, and o
   for seed in 0..6 {
     var rng = random.stream(seed, Int(job)), history = List<Set<Int>>(), held = 0
     water = any_tide(edit rng)
-    rig = laid_out(vec(16.0, 22.0), vec(-1.0, 0.0), -3.0 + rng.float() * 14.0, water)
+    mouth = if rng.chance(0.5) { -3.0 } else { 3.0 + rng.float() * 10.0 }
+    rig = laid_out(vec(10.0 + rng.float() * 6.0, 22.0), vec(-1.0, 0.0), mouth, water)
     var game = with_load(water, rig, 1 + rng.below(120), job)
     for tick in 0..500 {
       if tick > 200 and rng.chance(0.02) {

@@ -71,7 +71,7 @@ fn show_round(game: Game) {
   )
   ui.canvas((edit frame) => draw_scene(edit frame, game))
   helms = Hand.all.flat_map(hand => gauges.helm_gauge(hand, game.rig.helm(hand)))
-  ui.styled_text(helms + [gauges.plain("e u stop one  Space stop both  p pause")])
+  ui.styled_text(helms + gauges.hints(game.flock))
 }
 
 // Caps Lock is beside the left hand's keys.

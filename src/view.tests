@@ -154,8 +154,8 @@ pub fn duck_cells(game: Game) -> Set<(Int, Int)> {
 // The number of held ducks that an 80 by 24 screen gives, read without its colors.
 pub fn held_shown(game: Game) -> Int? {
   line = try screen_of(game).first_where(line => line.contains("held") or line.contains("apart"))
-  [.., digits, noun, "held:", "drive", "the", "tugs", "apart"] = line.words().list()
-    else panic("it isn't whole: {line}")
+  [.., digits, noun, "held:", "drive", "the", "tugs", "apart"] =
+    line.words().list() else panic("it isn't whole: {line}")
   expect noun == if digits == "1" { "duck" } else { "ducks" }
   digits.to_int() else panic("it has no number: {line}")
 }
@@ -342,6 +342,42 @@ test "one stray key can't quit or restart a round" {
   expect player.press("r").contains("cast off") and player.app.game.tide.tick == 0
   _ = player.press("q")
   expect player.session.has_quit()
+}
+
+// Returns a flock that has been just outside the net for this many ticks.
+fn waiting_at_net(ducks: Size, ticks: Int) -> Flock {
+  var flock = settled(0, 0, ducks)
+  motions = List.filled(ducks, Motion { position: vec(12.9, 22.0), velocity: vec(0.0, 0.0) })
+  for _ in 0..ticks { flock.move_to(motions) }
+  flock
+}
+
+test "a pause doesn't count toward a duck's being held" {
+  var player = Player.new()
+  skip_to(edit player.app, 200, waiting_at_net(1, 99))
+  _ = player.press("p")
+  expect not player.wait(1s).contains("held")
+  _ = player.press("p")
+  expect player.wait(tick).contains(" 1 duck held: drive the tugs apart")
+}
+
+test "held ducks are told of whole, beside the longest orders and behind any panel" {
+  var player = Player.new()
+  skip_to(edit player.app, 3599, waiting_at_net(200, 100))
+  row = "L wasd ←←←↑↑↑   R ijkl ←←←↑↑↑     200 ducks held: drive the tugs apart"
+  for keys in ["aaawwwjjjiii", "p", "p"] { expect player.press(keys).lines()[23] == row }
+  score = player.wait(tick)
+  expect score.contains("Low water")
+    and score.lines()[23].contains(" {player.app.game.flock.held()} ducks held")
+  expect not player.press("\r").contains("held")
+}
+
+test "telling of held ducks doesn't move the bay, at any width" {
+  water = Tide { strength: :neap, eddy_phase: 0.0 }
+  (free, held) = (waiting_at_net(13, 99), waiting_at_net(13, 100))
+  size = (each(40..=82), 24)
+  expect screen_of(staged(water, Rig.new(), free), size)[..22]
+    == screen_of(staged(water, Rig.new(), held), size)[..22]
 }
 
 test "a round ends with its score, which steering keys don't dismiss" {
