@@ -278,6 +278,37 @@ test "the tide and its clock are shown" {
   expect player.wait(2s).contains("2:58")
 }
 
+type FrameMs = Int where 0 <= it <= 900
+
+test "the round keeps time, however long each frame takes and whatever keys come between" (
+  frames: List<(FrameMs, Bool)>,
+) {
+  var player = Player.new((20, 8)), played = 0s
+  for (ms, has_key) in frames.first_items(12) {
+    played += Duration.from_ms(ms)
+    player.session.advance(Duration.from_ms(ms))
+    _ = player.press(if has_key { "d" } else { "" })
+
+    // A tick is never early, and is late by less than one beat.
+    expect played / tick - 1 <= player.app.game.tide.tick <= played / tick
+  }
+}
+
+test "time that's spent paused, or suspended by Ctrl-Z, isn't played afterward" {
+  var player = Player.new((20, 8))
+  _ = player.wait(1s)
+  _ = player.press("p")
+  player.session.advance(each(500ms, 1h))
+  _ = player.press("p")
+  _ = player.wait(1s)
+  expect player.app.game.tide.tick == 40
+
+  player.session.advance(each(2s, 1h))
+  _ = player.screen()
+  _ = player.wait(1s)
+  expect player.app.game.tide.tick == 61
+}
+
 test "the wind is shown on the jobs that have one" {
   (job, ending) = each(
     (Job.first_spill, "Mouth 16/26 m"),
