@@ -42,6 +42,7 @@ These hold on every job, except where they say otherwise.
 - A duck is held once it has ended 100 ticks in a row afloat within 5 m of the net. A pause neither counts nor breaks the run. The message takes the place of the hints on the bottom row, and stays behind the pause and the score.
 - Ducks in the container are shown apart, as "To spill". Each is counted from when it spills.
 - The scripted skipper in src/game.tests averages within 10 ducks of 144, 140 and 90 on the three tides of First spill, and a round plays at 20 ticks a second with all 200 ducks afloat.
+- Ticks that a slow frame holds up are played together before the next one. A wait of over a second counts as a suspension, as by Ctrl-Z, and isn't made up.
 - Alt and a key counts as Esc, since a terminal sends them alike. The key itself then counts only if it's a steering key.
 - 60, 110 and 160 penned ducks earn one, two and three stars.
 - On the neap tide that skipper averages under 110 on each of the other jobs, and one that suits the job averages 110 or more.

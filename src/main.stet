@@ -59,10 +59,11 @@ fn start(options: Options, logbook_path: Path?) -> App {
 }
 
 // Takes over the terminal, runs the view until it ends, and then puts the terminal back.
-fn run_on_screen(edit app: App, logbook_path: Path?) -> ui.Ending {
+fn run_on_screen(app: App, logbook_path: Path?) -> ui.Ending {
+  var state = (app, view.Memory())
   (ending, received) = terminal.full_screen(time_to_stop, screen => with ScreenIo = screen.io() {
-    ui.run(edit app, (edit draft, edit provider) => with ui.View = edit provider {
-      view.show(edit draft, logbook_path)
+    ui.run(edit state, (edit draft, edit provider) => with ui.View = edit provider {
+      view.show(edit draft.0, edit draft.1, logbook_path)
     })
   })
 
@@ -77,8 +78,8 @@ fn main() -> u8 {
 
   options = cli.read<Options>("tugs") catch e { return cli.report(e) }
   logbook_path = find_logbook(options)
-  var app = start(options, logbook_path)
-  ending = run_on_screen(edit app, logbook_path) catch e {
+  app = start(options, logbook_path)
+  ending = run_on_screen(app, logbook_path) catch e {
     return io.report(1, "tugs: can't use the terminal: {e}")
   }
 

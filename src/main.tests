@@ -56,13 +56,15 @@ fn last_screen() -> Text {
 
 // The screen when a round on the mean tide is paused after two seconds.
 fn paused_screen(seed: Int) -> Text {
-  var app = App.new(seed), session = ui.Session.new((80, 24))
+  var app = App.new(seed), memory = view.Memory(), session = ui.Session.new((80, 24))
   app.choose(:mean)
   app.proceed()
   for _ in 0..40 { app.tick() }
   app.pause()
   session
-    .render((edit provider) => with ui.View = edit provider { view.show(edit app, none) })
+    .render((edit provider) => with ui.View = edit provider {
+      view.show(edit app, edit memory, none)
+    })
     .text()
 }
 

@@ -1,20 +1,18 @@
 // What the screen shows, and what each key does.
 import extra/term_ui as ui
 import extra/tui { Frame, Key }
-import ./app { App }
+import ./app { App, Phase }
 import ./game { Game }
 import ./gauges
 import ./helm { Command }
 import ./light { Light }
 import ./logbook
+import ./pace { Pace, tick }
 import ./panels
 import ./picture { Picture }
 import ./rig { Hand, has_same_orders }
 import ./scenery
 import ./sprites
-import ./tide
-
-const tick = 1s / tide.ticks_per_second
 
 table order_for(key: Key) -> (Hand, Command)? {
   :char('w')           => (:left, :north)
@@ -30,8 +28,13 @@ table order_for(key: Key) -> (Hand, Command)? {
   else                 => none
 }
 
-// This runs again after every key or timer, so change the state only inside a handler.
-pub fn show(edit app: App, logbook_path: Path?) {
+// What the view keeps from one frame to the next. It has a pace only while a round is being played.
+pub type Memory { pace: Pace? = none }
+
+pub fn Memory.new() -> Memory { Memory {} }
+
+// This runs again after every key or timer, so change the app only inside a handler.
+pub fn show(edit app: App, edit memory: Memory, logbook_path: Path?) {
   // No key, and no drawing, touches the logbook.
   claim never uses files except [play_tick]
 
@@ -45,7 +48,10 @@ pub fn show(edit app: App, logbook_path: Path?) {
     true
   })
 
-  if app.phase is :playing and ui.every("tick", tick) { play_tick(edit app, logbook_path) }
+  for _ in 0..ticks_due(app.phase, edit memory.pace) {
+    if app.phase is :playing { play_tick(edit app, logbook_path) }
+  }
+
   show_round(app.game)
   match app.phase {
     :briefing => panels.briefing(app)
@@ -53,6 +59,15 @@ pub fn show(edit app: App, logbook_path: Path?) {
     :paused => panels.pause(app.game.job)
     :finished => panels.score(app)
   }
+}
+
+fn ticks_due(phase: Phase, edit kept: Pace?) -> Int {
+  earlier = kept.take()
+  if phase is not :playing { return 0 }
+  var current = earlier else Pace(ui.elapsed())
+  due = if ui.every("tick", tick) { current.ticks_due(ui.elapsed()) } else { 0 }
+  kept = current
+  due
 }
 
 // A round is saved in the tick that ends it, before its score is drawn or a key is read.

@@ -6,9 +6,14 @@ import ./geometry { vec }
 import ./job { Job }
 import ./rig { Rig, laid_out, link_count }
 import ./staging { order_notches, settled }
-import ./tide { Tide }
+import ./tide { Strength, Tide }
 
-pub type Player { pub app: App, session: ui.Session, logbook_path: Path? = none }
+pub type Player {
+  pub app: App,
+  session: ui.Session,
+  memory: Memory = Memory(),
+  logbook_path: Path? = none,
+}
 
 pub fn Player.arriving(size: (Int, Int) = (80, 24)) -> Player {
   Player { app: App.new(1), session: ui.Session.new(size) }
@@ -30,7 +35,9 @@ fn Player.new(size: (Int, Int) = (80, 24)) -> Player {
 
 pub fn Player.screen(edit self) -> Text {
   @session
-    .render((edit provider) => with ui.View = edit provider { show(edit @app, @logbook_path) })
+    .render((edit provider) => with ui.View = edit provider {
+      show(edit @app, edit @memory, @logbook_path)
+    })
     .text()
 }
 
@@ -260,7 +267,7 @@ test "two notches on a diagonal doesn't trip the gauge" {
 
 test "no round starts with a false alarm" {
   set_time_limit(120s)
-  (job, strength) = (each(Job.all), each(tide.Strength.all))
+  (job, strength) = (each(Job.all), each(Strength.all))
   for seed in 1..=4 {
     var game = Game.new(strength, seed, job)
     for _ in 0..=40 {
@@ -292,6 +299,13 @@ test "the round keeps time, however long each frame takes and whatever keys come
     // A tick is never early, and is late by less than one beat.
     expect played / tick - 1 <= player.app.game.tide.tick <= played / tick
   }
+}
+
+test "a slow frame that runs past low water ends the round there" {
+  var player = Player.new()
+  skip_to(edit player.app, 3598, settled(60, 139, 1))
+  player.session.advance(500ms)
+  expect player.screen().contains("New best") and player.app.game.tide.tick == 3600
 }
 
 test "time that's spent paused, or suspended by Ctrl-Z, isn't played afterward" {
