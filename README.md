@@ -43,7 +43,7 @@ L wasd →→       R ijkl →→       e u stop one  Space stop both  p pause
 
 They go in any order. The briefing's keys still change the job and the tide. If the job is locked, the briefing says so and has First spill chosen.
 
-It's best at 80 by 24 or larger, with 256 colors, and scales to fit the terminal.
+It's best at 80 by 24 or larger, with 256 colors, and scales to fit the terminal. It keeps time with a key held down up to about 1000 by 270, or less on a slow computer. Beyond that, keys come faster than it can draw, and the round stalls.
 
 | | North, west, south, east | Stop |
 |-|-|-|

@@ -28,9 +28,8 @@ table ground_texture(ground: Ground) -> (Char, Color) {
 
 // The water pales in the shallows and the harbor, and darkens toward the sea. The open water has
 // hues that become blue on a terminal with 16 colors, since ducks are hard to see on cyan.
-fn water_color(point: Vec, light: Light) -> Color {
+fn water_color(point: Vec) -> Color {
   if bay.is_in_pen(point) { return :numbered(30) }
-  if not light.reaches(point) { return dark_water }
   shallow = max(1.0 - bay.clearance(point) / 4.0, (bay.harbor_mouth_x + 2.0 - point.x) / 8.0)
   deep = (point.x - bay.width + 16.0) / 16.0
   pallor = shallow.clamp(0.0, 1.0) * 8.0 - deep.clamp(0.0, 1.0) * 20.0
@@ -41,35 +40,52 @@ fn water_color(point: Vec, light: Light) -> Color {
   )
 }
 
+// A cell as it looks by day. `water` is the spot that its background shows, if that can be dark.
+data Tile { cell: Cell, water: Vec? = none }
+
+fn on_water(point: Vec, glyph: Char = ' ', color: Color = :usual) -> Tile {
+  cell = Cell { glyph, color, background: water_color(point) }
+  Tile { cell, water: if bay.is_in_pen(point) { none } else { point } }
+}
+
 // A cell on the coast has the water as its background, so that things can float on it.
-fn terrain(upper: Vec, lower: Vec, light: Light) -> Cell {
+fn terrain(upper: Vec, lower: Vec) -> Tile {
   middle = upper.mix(lower, 0.5)
   match (bay.ground_at(upper), bay.ground_at(lower)) {
-    (none, none) => Cell { background: water_color(middle, light) }
-    (some(ground), none) => Cell {
-      glyph: '▀',
-      color: ground_color(upper, ground),
-      background: water_color(lower, light),
-    }
-    (none, some(ground)) => Cell {
-      glyph: '▄',
-      color: ground_color(lower, ground),
-      background: water_color(upper, light),
-    }
+    (none, none) => on_water(middle)
+    (some(ground), none) => on_water(lower, '▀', ground_color(upper, ground))
+    (none, some(ground)) => on_water(upper, '▄', ground_color(lower, ground))
     (some(ground), some(_)) => {
       (glyph, color) = ground_texture(ground)
-      Cell { glyph, color, background: ground_color(middle, ground) }
+      Tile { cell: Cell { glyph, color, background: ground_color(middle, ground) } }
     }
   }
 }
 
-pub fn draw_bay(edit picture: Picture, light: Light) {
+// The land and the water, at the scale that they were last drawn. Finding the coast takes much
+// longer than the rest of a frame, so it's done again only when the terminal is resized.
+pub type Backdrop { scale: F64 = 0.0, tiles: Frozen<List<Tile>> = Frozen.of([]) }
+
+pub fn Backdrop.new() -> Backdrop { Backdrop {} }
+
+fn Backdrop.fitting(picture: Picture) -> Backdrop {
+  tiles = List.filled_by(picture.columns * picture.rows, index => {
+    (upper, lower) = picture.halves(index % picture.columns, index / picture.columns)
+    terrain(upper, lower)
+  })
+
+  Backdrop { scale: picture.scale, tiles: Frozen.of(tiles) }
+}
+
+pub fn draw_bay(edit picture: Picture, edit backdrop: Backdrop, light: Light) {
+  if backdrop.scale != picture.scale { backdrop = Backdrop.fitting(picture) }
   (net_column, _) = picture.locate(vec(bay.net_x, 0.0))
   for row in 0..picture.rows {
     for column in 0..picture.columns {
-      (upper, lower) = picture.halves(column, row)
+      tile = backdrop.tiles.value[row * picture.columns + column]
       edit cell = picture.cell(column, row) else panic("the loop stays inside the picture")
-      cell = terrain(upper, lower, light)
+      cell = tile.cell
+      if tile.water is some(point) and not light.reaches(point) { cell.background = dark_water }
       if column == net_column and cell.glyph == ' ' { (cell.glyph, cell.color) = ('┊', net_color) }
     }
   }

@@ -11,7 +11,7 @@ import ./pace { Pace, tick }
 import ./panels
 import ./picture { Picture }
 import ./rig { Hand, has_same_orders }
-import ./scenery
+import ./scenery { Backdrop }
 import ./sprites
 
 table order_for(key: Key) -> (Hand, Command)? {
@@ -29,7 +29,7 @@ table order_for(key: Key) -> (Hand, Command)? {
 }
 
 // What the view keeps from one frame to the next. It has a pace only while a round is being played.
-pub type Memory { pace: Pace? = none }
+pub type Memory { pace: Pace? = none, backdrop: Backdrop = Backdrop() }
 
 pub fn Memory.new() -> Memory { Memory {} }
 
@@ -52,7 +52,7 @@ pub fn show(edit app: App, edit memory: Memory, logbook_path: Path?) {
     if app.phase is :playing { play_tick(edit app, logbook_path) }
   }
 
-  show_round(app.game)
+  show_round(app.game, edit memory.backdrop)
   match app.phase {
     :briefing => panels.briefing(app)
     :playing => {}
@@ -79,12 +79,12 @@ fn play_tick(edit app: App, logbook_path: Path?) {
   if app.phase is :finished { app.catch_up(logbook.save(logbook_path, app.bests)) }
 }
 
-fn show_round(game: Game) {
+fn show_round(game: Game, edit backdrop: Backdrop) {
   ui.styled_text(gauges.duck_gauge(game.flock) + gauges.tide_gauge(game.tide))
   ui.styled_text(
     gauges.speed_gauge(game.sweep) + gauges.mouth_gauge(game.rig) + gauges.wind_gauge(game.job)
   )
-  ui.canvas((edit frame) => draw_scene(edit frame, game))
+  ui.canvas((edit frame) => draw_scene(edit frame, game, edit backdrop))
   helms = Hand.all.flat_map(hand => gauges.helm_gauge(hand, game.rig.helm(hand)))
   ui.styled_text(helms + gauges.hints(game.flock))
 }
@@ -139,10 +139,10 @@ fn press_escape_and(edit app: App, key: Key) {
   if order_for(key) is not none or key is :char(' ') { press(edit app, key) }
 }
 
-fn draw_scene(edit frame: Frame, game: Game) {
+fn draw_scene(edit frame: Frame, game: Game, edit backdrop: Backdrop) {
   var picture = Picture.fitting(frame) else return
   light = Light.of(game)
-  scenery.draw_bay(edit picture, light)
+  scenery.draw_bay(edit picture, edit backdrop, light)
   scenery.draw_ripples(edit picture, game.tide, light)
   sprites.draw_ducks(edit picture, game.flock.ducks, light)
   sprites.draw_splashes(edit picture, game.splashes, game.tide.tick, light)

@@ -134,8 +134,15 @@ test "the limit is shown, and the gauge and the boom both warn when it's passed"
 }
 
 pub fn frame_of(game: Game, size: (Int, Int)) -> Frame {
+  var backdrop = Backdrop()
+  frame_over(edit backdrop, game, size)
+}
+
+fn frame_over(edit backdrop: Backdrop, game: Game, size: (Int, Int)) -> Frame {
   var session = ui.Session.new(size)
-  session.render((edit provider) => with ui.View = edit provider { show_round(game) })
+  session.render((edit provider) => with ui.View = edit provider {
+    show_round(game, edit backdrop)
+  })
 }
 
 pub fn screen_of(game: Game, size: (Int, Int) = (80, 24)) -> List<Text> {
@@ -337,6 +344,16 @@ test "the whole bay is shown, from the pen to the sea" {
   var player = Player.new(each((80, 24), (60, 40), (200, 30)))
   screen = player.screen()
   expect screen.contains("PEN") and screen.contains("SEA")
+}
+
+test "a frame is the same whatever was drawn before it, at another size or on another job" {
+  var backdrop = Backdrop()
+  for size in [(80, 24), (120, 24), (120, 40), (119, 40), (0, 0), (7, 9), (80, 24)] {
+    for job in [Job.night_shift, Job.first_spill] {
+      game = Game.new(:neap, 1, job)
+      expect frame_over(edit backdrop, game, size).runs() == frame_of(game, size).runs()
+    }
+  }
 }
 
 test "a terminal of any size can be drawn on" {
