@@ -1,7 +1,7 @@
 # Notes
 
 ## Open questions
-- What should `--job` do with a job whose stars aren't earned, as when a friend sends a round? The ticket has it chosen, but rule 14 says that it can't be played, and the rule wins. For now the game starts with First spill chosen, keeps the tide and the seed, and says in that first briefing how many stars the job needs. So a friend can take up a challenge only on a job that they've opened.
+None.
 
 ## Rules that must always hold
 These hold on every job, except where they say otherwise.
@@ -49,6 +49,7 @@ These hold on every job, except where they say otherwise.
 - Wind moves only afloat ducks. It stops at the harbor's mouth, and blows at full strength everywhere outside.
 - On Night shift a duck or a splash shows if it's at most 15 m from the middle of a tug. Ripples show only there too.
 - The game starts with First spill and the neap tide chosen, unless `--job` or `--tide` names another. Those apply only to the first briefing. Up, Down, `w` and `s` choose among the open jobs, and stop at each end.
+- `--job` with a job that's still locked starts on First spill, with the same tide and seed, and that first briefing says how many stars the job needs.
 - The score counts a duck that slipped under once, however often it did and in whichever direction.
 - "New best" is for a first score, even 0, or a higher one. It's judged against this game's bests, and those that the save found in the logbook.
 - A job that another game's saved stars had already opened isn't announced on the score. It shows as open at the next briefing.
