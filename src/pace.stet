@@ -13,8 +13,7 @@ pub fn Pace.new(now: Duration) -> Pace { Pace { played_until: now } }
 
 // Returns how many ticks have fallen due since it was made, or last asked.
 pub fn Pace.ticks_due(edit self, now: Duration) -> Int {
-  if now - @played_until > longest_frame { @played_until = now - tick }
   due = (now - @played_until) / tick
   @played_until += tick * due
-  due
+  if tick * due > longest_frame { 1 } else { due }
 }
