@@ -24,6 +24,7 @@ These hold on every job, except where they say otherwise.
 16. Starting the game, with any options, leaves the logbook as it was.
 17. With no orders given, the boom stays at 1.0 knot or less for a round's first two seconds.
 18. The screen shows the true number of held ducks whenever there are any, and no such message otherwise.
+19. Towing that README.md calls safe never loses a duck under the boom, however full the pocket is.
 
 ## Other rules
 - The speed of each of the boom's 20 links is that of its slowest spot, to the nearest tenth of a knot. So a link that swings about one end holds its ducks. The gauge shows the fastest link. Exactly the limit holds every duck.

@@ -53,7 +53,7 @@ It's best at 80 by 24 or larger, with 256 colors, and scales to fit the terminal
 Tap the keys, and don't hold them. Each tap adds a notch of speed that way, up to three, and the tug keeps going. On a slanting course the larger of its two orders sets the speed, and the arrows off its bow show that. Space stops both tugs. `p`, Esc or `q` pauses, and from there `q` quits and `r` starts again. Before a round, Up and Down or `w` and `s` choose the job, and `1`, `2` and `3` choose a stronger or weaker ebb.
 
 - Each `2` is a duck. Run out past them, open the mouth, and tow home. A wide mouth gathers more, but slows the tugs.
-- Two notches is safe for a straight tow in open water, on any heading and at any tide, with the boom trailing behind. Ease off in and just after a turn, against the land and at the harbor's mouth, since the boom can then move faster through the water than the tugs do.
+- Two notches is safe for a straight tow in open water, on any heading and at any tide, whatever the load and the mouth, with the boom trailing behind. Ease off in and just after a turn, against the land and at the harbor's mouth, since the boom can then move faster through the water than the tugs do.
 - Ducks hold the boom open, so at one notch in open water a tangle won't wring them out. A full loop holds the tugs back, and steering back slackens it.
 - Wherever a whole link of the boom goes over 2.0 knots through the water it turns to foam (`≈`), and ducks start to slip under.
 - Bring the tugs up to the net and wait a moment. The harbor draws the load into the pen.
@@ -84,9 +84,10 @@ Games can share a logbook, and each save keeps the higher scores. If the file is
 ## What's proved
 These hold on every job. The limit is 1.5 knots on Worn boom, and 2.0 on the others. The boom is a chain of 20 links, and the game moves in ticks, 20 to a second. The proofs don't rule out a panic, such as for a speed that isn't a finite number.
 
-The first five rules are checked on every tick. The physics proposes moves, and one that would break a rule is refused. If no move will do, the tugs, the boom and the ducks stand still for that tick.
+The first six rules are checked on every tick. The physics proposes moves, and one that would break a rule is refused. If no move will do, the tugs, the boom and the ducks stand still for that tick.
 
 - A duck crosses a link of the boom only when that link's measured speed is over the limit. So while no link is over the limit, the only way out of the pocket is through its mouth. That the very spot where it crosses is over the limit too is only tested.
+- Safe towing in open water puts no duck under the boom, whatever the load, and doesn't move the boom faster than the limit. That's a straight tow at up to two notches, or any orders of up to one. On Worn boom it's only a straight tow at one. A boom that other towing has put over the limit is covered again once it's back within it. Telling where the open water is, and that a tow is straight with the boom behind it, are only tested.
 - The tugs are never more than the boom's 26 m apart.
 - The boom never measures more than 28 m along its links.
 - While neither tug is above two notches, a moving boom never reads over 10 knots. One that stands still reads the current, and it's only tested that the current is slower than that.
@@ -94,6 +95,7 @@ The first five rules are checked on every tick. The physics proposes moves, and 
 - The gauge's speed is that of the fastest link, and its verdict is TOO FAST exactly when that's over the limit. So no duck slips under without that verdict. Putting them and the limit on the screen is only tested.
 - Every duck that has spilled is counted once, as afloat, penned or gone to sea, and those and the ones in the container always make 200.
 - A duck that's penned or gone to sea stays so.
+- Each tick adds to the time of every duck that's afloat within 5 m of the net, and sets any other's back to nothing. The number of held ducks is that of the ones at 5 seconds or more. Measuring that distance, and putting the number on the screen, are only tested.
 - An order moves its own tug's orders one notch, up to three, or stops it, and doesn't change the other's. During a round, no key but a hand's own and Space changes its tug's orders. Orders stand until they're changed, even through a pause. Which order each key gives is only tested.
 - A round is over after at most 3,600 ticks of play, or as soon as the container is empty and no duck is afloat. The game moves on to the score then, and no sooner.
 - A best score changes only when a round of its own job and tide ends with more ducks penned, or the logbook has a higher one. While the game runs, none is lost or lowered.
@@ -109,11 +111,15 @@ The first five rules are checked on every tick. The physics proposes moves, and 
 - Where the land and the pen are, that no duck hops over land within a tick, and that the tugs and the boom stay out of the pen and inside the bay. Loaded booms are rammed into the quay's corners, the container and the net, and ducks are shoved into the coast's crevices.
 - That refused moves don't jam the tugs, in those same rounds and rammings, and with a boom that's crumpled against the net.
 - That a fold closing on a duck doesn't put a drifting boom over the limit, at any tide.
+- That safe towing keeps moving, and doesn't keep its ducks by standing still. Drawn loops of up to 200 ducks are worked and let go at one notch, and drawn loads as large are towed straight from rest on every job, behind mouths from crossed to 22 m.
 - That one notch in open water never puts the boom over the limit or a duck under it, with drawn orders, loads and tides, on every job but Worn boom. On the neap tide, land and all, at most 1 of 100 drawn runs loses ten ducks.
 - That a loop which is pulled tight keeps its load, that the load still shows as a raft, and that the tugs can steer back out.
 - That two notches is safe for a straight tow in open water: on all 16 headings, with mouths from 3 to 22 m, at flood, slack and ebb, and with the pocket starting up to 45° off dead astern. With it dead astern or closed, that goes on to the end of a spring ebb, with 16 sets of eddies. A load is kept in either wind. On Worn boom, one notch is safe on all 8 headings.
 - That ducks go under by degrees from 2.1 to 2.7 knots, or 1.6 to 2.2 on Worn boom, that the score counts each of them once, and that 25 spill every 15 seconds.
 - That the boom bellies, that a wide mouth drags harder, and that careful towing beats racing and dawdling, with a scripted skipper who averages about 144, 140 and 90 ducks on the three tides of First spill. On the neap tide it averages under 110 on each other job, where a better course or mouth averages over 110.
+- That with no orders the boom stays at 1.0 knot or less for a round's first two seconds, with drawn jobs, tides and seeds.
+- That the screen has the true number of held ducks whenever there are any, and only then, with drawn loads at the net on every job. That it shows whole at 80 by 24, clear of the gauges and the bay, and that driving the tugs apart frees one such load.
+- That a round keeps time with frames that take up to 0.9 seconds, and doesn't make up for a pause or a suspension. test/held_key.py holds a key down in the built game, at 400 by 110 and 560 by 150. The limit of 1000 by 270 was measured by hand.
 - The wind's speed, and that it leaves the harbor, the tugs and the boom alone.
 - That no saved best is lost or lowered when games save together, are killed, lose power or meet a failing disk. That a logbook which is cut short or has any one bit changed is left as it is, like any other file. slow/logbook.py plays whole rounds in the built game, with logbooks of every kind.
 - That a new start with a score's options plays the same round, also when the game drew the seed or rounds were abandoned first, and that the longest options fit on one row at 80 by 24.
