@@ -47,9 +47,9 @@ pub fn settle(
   claim never_whips(rig, result.rig, result.sweep)
   claim if is_safe and rig.is_in_open_water() and result.rig.is_in_open_water() {
     (result.sweep.top_speed() <= limit or identical(result.rig, rig.halted()))
-      and every index, duck in ducks, link in 0..link_count {
+      and every index, duck in ducks {
         if duck.fate is :afloat {
-          not result.sweep.crosses(link, duck.motion.position, result.motions[index].position)
+          result.sweep.holds(duck.motion.position, result.motions[index].position)
         }
       }
   }

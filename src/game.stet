@@ -160,13 +160,9 @@ spec fn was_safe(before: Game, after: Game) -> Bool {
   not after.is_rushed
     and if before.rig.is_in_open_water() and after.rig.is_in_open_water() {
       (after.sweep.top_speed() <= after.sweep.limit or identical(after.rig, before.rig.halted()))
-        and every index, duck in before.flock.ducks, link in 0..link_count {
+        and every index, duck in before.flock.ducks {
           if duck.fate is :afloat {
-            not after.sweep.crosses(
-              link,
-              duck.motion.position,
-              after.flock.ducks[index].motion.position,
-            )
+            after.sweep.holds(duck.motion.position, after.flock.ducks[index].motion.position)
           }
         }
     }

@@ -99,6 +99,11 @@ pub fn Sweep.crosses(self, link: Link, from: Vec, to: Vec) -> Bool {
   @passes_between(link, link + 1, from, to)
 }
 
+// Whether a duck that makes this move stays on its own side of every link.
+pub spec fn Sweep.holds(self, from: Vec, to: Vec) -> Bool {
+  every link in 0..link_count { not @crosses(link, from, to) }
+}
+
 // Seen from the duck, the segment between two joints sweeps out a four-sided shape, and has passed
 // the duck if the duck is inside that. Neighboring links share a side exactly, and so do successive
 // ticks, so rounding leaves no crack for a duck to get through, however far either moves.
