@@ -5,9 +5,10 @@ import ./game { staged, with_splash }
 import ./geometry { vec }
 import ./job { Job }
 import ./rig { Rig }
+import ./screens { duck_cells, screen_of }
 import ./staging { cells_of, settled }
 import ./tide { Tide }
-import ./view { duck_cells, frame_of, screen_of }
+import ./view { frame_of }
 
 const slack = Tide { strength: :neap, eddy_phase: 0.0, tick: 1100 }
 

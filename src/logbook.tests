@@ -8,7 +8,7 @@ import ./tide { Strength }
 
 with Fs, Disk, FileInfo, FileControl = FakeDisk.new()
 
-const book: Path = "logbook"
+pub const book: Path = "logbook"
 
 const first_game: List<Round> = [(:first_spill, :neap, 150), (:first_spill, :spring, 90)]
 const second_game: List<Round> = [(:first_spill, :neap, 120), (:north_wind, :mean, 0)]

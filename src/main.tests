@@ -2,15 +2,14 @@
 import sockets { FakeSignals }
 import system { FakeDisk, FakeEnv, FakeLog, FakeStdin, FakeStdout }
 import unix { FakeTerminal }
-import extra/tui
 import ./bests { Score, bests_of }
 import ./flock { Flock }
 import ./game { Game }
 import ./job { Job }
 import ./light { Light }
-import ./panels { replay_row }
+import ./player { Player }
+import ./screens { chosen, replay_row, saving_warning, terminal_after }
 import ./tide { Tide }
-import ./view { Player }
 
 with Env = FakeEnv.new(),
   Fs, Disk, FileInfo, FileControl = FakeDisk.new(),
@@ -48,24 +47,17 @@ test "it says so if there's no terminal" {
 }
 
 // What the terminal showed just before the program put it back.
-fn last_screen() -> Text {
-  var terminal = tui.Pane.new(80, 24, 0)
-  _ = terminal.push(Stdout.out.cut_bytes("\x1b[?1049l").0)
-  terminal.frame(0).text()
-}
+fn last_screen() -> Text { terminal_after(Stdout.out.cut_bytes("\x1b[?1049l").0) }
 
 // The screen when a round on the mean tide is paused after two seconds.
 fn paused_screen(seed: Int) -> Text {
-  var app = App.new(seed), memory = view.Memory(), session = ui.Session.new((80, 24))
-  app.choose(:mean)
-  app.proceed()
-  for _ in 0..40 { app.tick() }
-  app.pause()
-  session
-    .render((edit provider) => with ui.View = edit provider {
-      view.show(edit app, edit memory, none)
-    })
-    .text()
+  var player = Player.arriving()
+  player.app = App.new(seed)
+  player.app.choose(:mean)
+  player.app.proceed()
+  for _ in 0..40 { player.app.tick() }
+  player.app.pause()
+  player.screen()
 }
 
 test "--seed chooses the round" {
@@ -84,8 +76,6 @@ test "a seed that isn't a number is refused" {
   expect main() == 2 and not Terminal.has_set_mode
 }
 
-const warning = "Scores aren't being saved"
-
 test "the logbook is in the home folder, unless --logbook names another" {
   run_as_written()
   io.make_folders("/home/pat")
@@ -99,7 +89,7 @@ test "the logbook is in the home folder, unless --logbook names another" {
   expect main() == 0
   stars = if names_other { 2 } else if has_home { 1 } else { 0 }
   expect last_screen().contains(" {stars} of 36 stars")
-  expect last_screen().contains(warning) == (stars == 0)
+  expect last_screen().contains(saving_warning) == (stars == 0)
 }
 
 // Puts a logbook in the home folder, with these bests for First spill.
@@ -120,11 +110,6 @@ fn screen_after(options: Str, keys: Str = "") -> Text {
   Stdin.after(1025ms, "\x03")
   expect main() == 130
   last_screen()
-}
-
-// What the briefing has in brackets.
-fn chosen(briefing: Str) -> List<Text> {
-  briefing.split('[').list()[1..].map(rest => Text(rest.cut(']').0))
 }
 
 test "--job and --tide each choose theirs, alone or together" {
@@ -194,7 +179,7 @@ test "a logbook that can't be read opens no job for --job, and both are explaine
   save_bests(160, 160)
   Fs.denied = ["/home/pat/.two-tugs-logbook"]
   briefing = screen_after("--job north-wind")
-  expect chosen(briefing) == ["1 Neap tide", "First spill"] and briefing.contains(warning)
+  expect chosen(briefing) == ["1 Neap tide", "First spill"] and briefing.contains(saving_warning)
   expect briefing.contains("can't start on North wind until you have 1 star ")
   expect not briefing.contains("…") and briefing.contains("q quit")
   expect briefing.lines()[0].contains("3:00") and briefing.lines()[23].starts_with("L wasd")

@@ -5,8 +5,8 @@ import ./game { Game }
 import ./geometry { vec }
 import ./job { Job }
 import ./rig { Hand, laid_out }
+import ./screens { held_shown, screen_of }
 import ./staging { any_tide, order_notches, with_load }
-import ./view { held_shown, screen_of }
 
 // The net runs right across the harbor, 8 m from the west edge of the map.
 fn afloat_near_net(game: Game) -> Set<Int> {

@@ -1,14 +1,9 @@
 // What the briefing and the score say about the jobs, as a player finishes rounds.
-import ./view { Player }
+import ./player { Player }
+import ./screens { replay_row, row }
 
 const up = "\x1b[A"
 const down = "\x1b[B"
-
-// The words in a panel from `start` to the end of its line, with one space between them.
-pub fn row(screen: Str, start: Str) -> Text {
-  rest = screen.cut_text(start).1 else panic("there's no {start} in\n{screen}")
-  "{start}{rest.cut_text("│").0}".words().list().join(" ")
-}
 
 test "a new player has no stars, and can play only First spill" {
   var player = Player.arriving()
@@ -118,12 +113,6 @@ test "Worn boom has its own limit and advice, and First spill then has the usual
     expect paused.contains(advice) and paused.count("is safe") == 1
     _ = player.press("r")
   }
-}
-
-// The row that's under "Play this round again:".
-pub fn replay_row(score: Str) -> Text {
-  rest = score.cut_text("Play this round again:").1 else panic("there are no options in\n{score}")
-  rest.lines()[1].split_text("│").list()[1].trim()
 }
 
 test "each score of a sitting names its own round, and not the one that Enter leads to" {

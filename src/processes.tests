@@ -1,16 +1,11 @@
 // This runs the real main as several processes on one simulated disk.
-import extra/tui
 import server/scenarios { HostProcess, becomes_true, start_command, wait }
 import ./game { penned_by_idling }
 import ./main
-import ./panels { replay_row, row }
+import ./screens { replay_row, row, terminal_after }
 import ./tide { Strength }
 
-fn screen(game: HostProcess) -> Text {
-  var terminal = tui.Pane.new(80, 24, 0)
-  _ = terminal.push(game.terminal_output().bytes)
-  terminal.frame(0).text()
-}
+fn screen(game: HostProcess) -> Text { terminal_after(game.terminal_output().bytes) }
 
 fn start_game(options: Str = "--seed 1 --logbook logbook") -> HostProcess {
   game = start_command(options, has_terminal: true)

@@ -3,8 +3,9 @@
 import ./app { App }
 import ./bests { bests_of }
 import ./game { Game }
+import ./player { type_keys }
+import ./screens { duck_cells, held_shown }
 import ./staging { cells_of, encloses, is_in_open_water, measured, slips }
-import ./view { duck_cells, held_shown, type_keys }
 
 data Replay { game: Game, slips: Int, slips_in_open_water: Int, top_speed: Int, longest_boom: F64 }
 

@@ -1,14 +1,12 @@
 // What players see as games come and go on one logbook.
 import system { FakeDisk }
 import ./app { skip_to }
-import ./panels { row }
+import ./logbook { book }
+import ./player { Player }
+import ./screens { row, saving_warning }
 import ./staging { settled }
-import ./view { Player }
 
 with Fs, Disk, FileInfo, FileControl = FakeDisk.new()
-
-const book: Path = "logbook"
-const warning = "Scores aren't being saved"
 
 fn new_start() -> Text {
   var player = Player.opening(book)
@@ -21,7 +19,7 @@ test "a round that's abandoned saves nothing" {
   skip_to(edit player.app, 2000, settled(70, 0, 130))
   expect player.wait(1s).contains("Penned 70")
   _ = player.press(each("pq", "prq"))
-  expect Fs.files.is_empty() and not new_start().contains(warning)
+  expect Fs.files.is_empty() and not new_start().contains(saving_warning)
   expect new_start().contains(" 0 of 36 stars")
     and row(new_start(), "[First") == "[First spill] - - -"
 }
@@ -30,7 +28,7 @@ test "a round is saved before any key is pressed, and a new start has the first 
   var player = Player.opening(book)
   score = player.finish("2", 160)
   expect score.contains("New best") and score.contains("Worn boom has opened")
-  expect not score.contains(warning)
+  expect not score.contains(saving_warning)
   expect row(new_start(), " 3 of") == "3 of 36 stars [1 Neap tide] 2 Mean tide 3 Spring tide"
   expect row(new_start(), "[First") == "[First spill] - 160 ★★★ -"
 }
@@ -65,29 +63,32 @@ test "play goes on if the logbook is damaged or isn't one, and the file keeps ev
   Fs.files["logbook"] = contents
 
   var player = Player.opening(book)
-  expect player.screen().contains(" 0 of 36 stars") and player.screen().contains(warning)
+  expect player.screen().contains(" 0 of 36 stars") and player.screen().contains(saving_warning)
   expect not player.screen().contains("…") and player.screen().contains("q quit")
   score = player.finish("1", 60)
-  expect score.contains("North wind has opened") and score.contains(warning)
+  expect score.contains("North wind has opened") and score.contains(saving_warning)
   briefing = player.press("\r")
-  expect briefing.contains("[North wind]") and briefing.contains(warning)
+  expect briefing.contains("[North wind]") and briefing.contains(saving_warning)
   expect Fs.files["logbook"] == contents
 }
 
 test "with nowhere to put a logbook, bests last until quitting" {
   var player = Player.opening(none)
-  expect player.screen().contains(warning) and player.finish("1", 60).contains(warning)
+  expect player.screen().contains(saving_warning)
+    and player.finish("1", 60).contains(saving_warning)
   expect player.press("\r").contains(" 1 of 36 stars") and Fs.files.is_empty()
 }
 
 test "the warning lasts from a failed save until one succeeds, which makes up for it" {
   var player = Player.opening(book)
   Fs.free_bytes = 0
-  expect not player.screen().contains(warning)
-  expect player.finish("1", 59).contains(warning)
+  expect not player.screen().contains(saving_warning)
+  expect player.finish("1", 59).contains(saving_warning)
   Fs.free_bytes = 1_000_000
-  expect player.press("\r").contains(warning) and player.press("\rpr").contains(warning)
-  expect not player.finish("2", 10).contains(warning) and not player.press("\r").contains(warning)
+  expect player.press("\r").contains(saving_warning)
+    and player.press("\rpr").contains(saving_warning)
+  expect not player.finish("2", 10).contains(saving_warning)
+    and not player.press("\r").contains(saving_warning)
   expect row(new_start(), "[First") == "[First spill] 59 ☆☆☆ 10 ☆☆☆ -"
 }
 
@@ -96,9 +97,9 @@ test "a logbook that couldn't be read at the start isn't lowered once it can be"
   _ = earlier.finish("1", 160)
   Fs.denied = ["logbook"]
   var player = Player.opening(book)
-  expect player.screen().contains(" 0 of 36 stars") and player.screen().contains(warning)
+  expect player.screen().contains(" 0 of 36 stars") and player.screen().contains(saving_warning)
   Fs.denied = []
   score = player.finish("1", 60)
-  expect not score.contains("New best") and not score.contains(warning)
+  expect not score.contains("New best") and not score.contains(saving_warning)
   expect row(new_start(), "[First") == "[First spill] 160 ★★★ - -"
 }

@@ -1,68 +1,13 @@
-// A Session runs the view with no terminal.
 import ./app { skip_to, take_over }
 import ./flock { Flock, Motion }
 import ./game { run_over, staged, with_speeds }
 import ./geometry { vec }
 import ./job { Job }
+import ./player { Player }
 import ./rig { Rig, laid_out, link_count }
+import ./screens { foam_cells, held_shown, screen_of, unwrapped }
 import ./staging { order_notches, settled }
 import ./tide { Strength, Tide }
-
-pub type Player {
-  pub app: App,
-  session: ui.Session,
-  memory: Memory = Memory(),
-  logbook_path: Path? = none,
-}
-
-pub fn Player.arriving(size: (Int, Int) = (80, 24)) -> Player {
-  Player { app: App.new(1), session: ui.Session.new(size) }
-}
-
-// A player who starts the game with this logbook.
-pub fn Player.opening(logbook_path: Path?) -> Player {
-  var player = Player { ..Player.arriving(), logbook_path }
-  player.app.catch_up(logbook.load(logbook_path))
-  player
-}
-
-// A player whose round has just begun.
-fn Player.new(size: (Int, Int) = (80, 24)) -> Player {
-  var player = Player.arriving(size)
-  _ = player.press("\r")
-  player
-}
-
-pub fn Player.screen(edit self) -> Text {
-  @session
-    .render((edit provider) => with ui.View = edit provider {
-      show(edit @app, edit @memory, @logbook_path)
-    })
-    .text()
-}
-
-// Lets time pass a tick at a time, and returns the last screen.
-pub fn Player.wait(edit self, time: Duration) -> Text {
-  var screen = @screen()
-  for _ in 0..time.ms() / tick.ms() {
-    @session.advance(tick)
-    screen = @screen()
-  }
-
-  screen
-}
-
-pub fn Player.press(edit self, keys: Str) -> Text {
-  @session.send_keys(keys)
-  @screen()
-}
-
-// For other modules' tests, which have no Player.
-pub fn type_keys(edit app: App, keys: Str) {
-  var player = Player { app, session: ui.Session.new((80, 24)) }
-  _ = player.press(keys)
-  app = player.app
-}
 
 // The notches east and south of the left tug, and then of the right.
 fn orders_after(keys: Str) -> [Int; 4] {
@@ -145,35 +90,6 @@ fn frame_over(edit backdrop: Backdrop, game: Game, size: (Int, Int)) -> Frame {
   })
 }
 
-pub fn screen_of(game: Game, size: (Int, Int) = (80, 24)) -> List<Text> {
-  frame_of(game, size).text().lines().map(line => Text(line))
-}
-
-// The cells that show a duck or a heap of them, counted from the bay's corner.
-pub fn duck_cells(game: Game) -> Set<(Int, Int)> {
-  var cells = Set<(Int, Int)>()
-  for row, runs in frame_of(game, (80, 24)).runs()[2..23] {
-    var column = 0
-    for run in runs {
-      for glyph in run.text.chars {
-        if glyph == '2' or run.style.background == sprites.duck_color { cells.add((column, row)) }
-        column += 1
-      }
-    }
-  }
-
-  cells
-}
-
-// The number of held ducks that an 80 by 24 screen gives, read without its colors.
-pub fn held_shown(game: Game) -> Int? {
-  line = try screen_of(game).first_where(line => line.contains("held") or line.contains("apart"))
-  [.., digits, noun, "held:", "drive", "the", "tugs", "apart"] =
-    line.words().list() else panic("it isn't whole: {line}")
-  expect noun == if digits == "1" { "duck" } else { "ducks" }
-  digits.to_int() else panic("it has no number: {line}")
-}
-
 test "each fate has its own count, and each tug its own orders" {
   var game = staged(Tide { strength: :neap, eddy_phase: 0.0 }, Rig.new(), settled(101, 20, 3))
   order_notches(edit game, :left, -3, 1)
@@ -213,18 +129,6 @@ test "on Worn boom, the gauge passes its mark at 1.6 knots and not at 1.5" {
   )
   game = with_fastest(each(0, 7, 19), tenths, :worn_boom)
   expect screen_of(game)[1] == "Boom {gauge}Mouth 16/26 m"
-}
-
-// The columns and rows of the screen's foam, counted from the bay's corner.
-fn foam_cells(screen: [Text]) -> Set<(Int, Int)> {
-  var cells = Set<(Int, Int)>()
-  for row, line in screen[2..] {
-    for column, glyph in line.char_list() {
-      if glyph == '≈' { cells.add((column, row)) }
-    }
-  }
-
-  cells
 }
 
 // The cells that a link passes through, when the bay fills `scale` columns to the meter.
@@ -364,11 +268,6 @@ test "a terminal of any size can be drawn on" {
 
 fn is_same(a: Game, b: Game) -> Bool { (a.tide, a.rig, a.flock) == (b.tide, b.rig, b.flock) }
 
-// The words inside a panel, on one line.
-fn unwrapped(screen: Str) -> Text {
-  screen.lines().filter_map(line => line.split_text("│").get(1)?.trim()).join(" ")
-}
-
 test "the briefing explains the keys, and the round waits for Enter" {
   var player = Player.arriving()
   _ = player.press("dl3")
@@ -453,13 +352,6 @@ test "a round ends with its score, which steering keys don't dismiss" {
   expect screen.contains("{tally.at_sea} gone to sea, {tally.afloat} still afloat")
   expect player.press("\r").contains("To spill 200")
     and player.app.bests.get(:first_spill, :neap) == tally.penned
-}
-
-// From the briefing, plays a round that reaches low water with this score and one duck afloat.
-pub fn Player.finish(edit self, tide_key: Str, penned: Size) -> Text {
-  _ = @press("{tide_key}\r")
-  skip_to(edit @app, 3599, settled(penned, 199 - penned, 1))
-  @wait(tick)
 }
 
 test "60, 110 and 160 ducks earn one, two and three stars" {
