@@ -1,9 +1,28 @@
-// What the briefing and the score say about the jobs, as a player finishes rounds.
+// What the briefing, the pause and the score say, as a player finishes rounds.
+import ./app { skip_to, take_over }
+import ./flock { Motion }
+import ./game { Game, run_over }
+import ./geometry { vec }
+import ./pace { tick }
 import ./player { Player }
-import ./screens { replay_row, row }
+import ./screens { replay_row, row, unwrapped }
+import ./staging { is_same, settled }
 
 const up = "\x1b[A"
 const down = "\x1b[B"
+
+test "the briefing explains the keys, and the round waits for Enter" {
+  var player = Player.arriving()
+  _ = player.press("dl3")
+  screen = player.wait(1s)
+  expect ["w a s d", "i j k l", "slip underneath", "[3 Spring tide]", "cast off", "3:00"].all(
+    words => screen.contains(words)
+  )
+  expect unwrapped(screen).contains("open water, with the boom trailing behind.")
+  expect screen.contains("Two is safe") and screen.contains("Ease off to turn")
+  expect not player.press("\r1").contains("cast off")
+  expect is_same(player.app.game, Game.new(:spring, 1))
+}
 
 test "a new player has no stars, and can play only First spill" {
   var player = Player.arriving()
@@ -15,6 +34,80 @@ test "a new player has no stars, and can play only First spill" {
   expect row(screen, "Night shift") == "Night shift Locked: needs 6 stars"
   _ = player.press("{down}s\r")
   expect player.app.phase is :playing and player.app.game.job is :first_spill
+}
+
+test "a round ends with its score, which steering keys don't dismiss" {
+  set_time_limit(120s)
+  var player = Player.new()
+  for _ in 0..3600 { player.app.tick() }
+  tally = player.app.game.flock.tally()
+  screen = player.press("wasd ijkl")
+  expect screen.contains("{tally.penned} of 200 penned")
+    and screen.contains("neap tide: {tally.penned}")
+  expect screen.contains("{tally.at_sea} gone to sea, {tally.afloat} still afloat")
+  expect player.press("\r").contains("To spill 200")
+    and player.app.bests.get(:first_spill, :neap) == tally.penned
+}
+
+test "60, 110 and 160 ducks earn one, two and three stars" {
+  (penned, stars) = each(
+    (0, "☆☆☆"),
+    (59, "☆☆☆"),
+    (60, "★☆☆"),
+    (109, "★☆☆"),
+    (110, "★★☆"),
+    (159, "★★☆"),
+    (160, "★★★"),
+    (199, "★★★"),
+  )
+  var player = Player.arriving()
+  screen = player.finish("1", Size(penned))
+  expect screen.contains(stars) and screen.contains(" {penned} of 200 penned")
+  expect screen.contains("Low water")
+    and screen.contains(" {199 - penned} gone to sea, 1 still afloat")
+}
+
+test "the score says how many ducks slipped under, and the next round starts from none" {
+  var player = Player.arriving()
+  take_over(edit player.app, run_over(3))
+  skip_to(edit player.app, 3599, settled(0, 199, 1))
+  expect player.wait(tick).contains(" 1 slipped under")
+  _ = player.press("\r")
+  expect player.finish("1", 0).contains(" 0 slipped under")
+}
+
+test "each tide keeps its own best score, through worse rounds and abandoned ones" {
+  var player = Player.arriving()
+  for (key, penned, best) in [
+    ("1", 90, "neap tide: 90 "),
+    ("1", 40, "neap tide: 90 "),
+    ("3", 12, "spring tide: 12 "),
+    ("2", 150, "mean tide: 150 "),
+    ("1", 91, "neap tide: 91 "),
+    ("3", 0, "spring tide: 12 "),
+    ("2", 149, "mean tide: 150 "),
+  ] {
+    expect player.finish(key, Size(penned)).contains("Your best on a {best}")
+
+    // This starts First spill on the same tide again, which would have scored 199.
+    _ = player.press("\rww\r")
+    skip_to(edit player.app, 3000, settled(199, 0, 1))
+    _ = player.wait(tick)
+    _ = player.press("pr")
+  }
+}
+
+test "a round ends early when its last duck is penned or lost, and that duck is counted" {
+  (x, penned, stars) = each((8.2, 110, "★★☆"), (79.8, 109, "★☆☆"))
+  var player = Player.new(), flock = settled(109, 90, 0)
+  flock.spill(Motion { position: vec(x, 22.0), velocity: vec(0.0, 0.0) })
+  skip_to(edit player.app, 3000, flock)
+  screen = player.wait(2s)
+  expect screen.contains("The bay is clear") and not screen.contains("Low water")
+  expect screen.contains("{penned} of 200 penned") and screen.contains(stars)
+  expect screen.contains("{200 - penned} gone to sea, 0 still afloat")
+  expect screen.contains("Your best on a neap tide: {penned} ") and screen.contains("0:30")
+  expect player.press("\r").contains("cast off")
 }
 
 test "a first or higher score is a new best, and a job is announced only as it opens" {

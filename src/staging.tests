@@ -59,6 +59,9 @@ pub fn measured(rig: Rig) -> F64 {
 // How many ducks went under the boom in the last tick.
 pub fn slips(game: Game) -> Int { game.splashes.count(splash => splash.tick == game.tide.tick) }
 
+// Whether two rounds have the same tide, rig and ducks.
+pub fn is_same(a: Game, b: Game) -> Bool { (a.tide, a.rig, a.flock) == (b.tide, b.rig, b.flock) }
+
 // Whether the boom and its mouth go all the way around a point.
 pub fn encloses(rig: Rig, point: Vec) -> Bool {
   var angle = 0.0
