@@ -1,8 +1,8 @@
 // This runs the real main as several processes on one simulated disk.
 import server/scenarios { HostProcess, becomes_true, start_command, wait }
-import ./game { penned_by_idling }
 import ./main
 import ./screens { replay_row, row, terminal_after }
+import ./skipper { penned_by_idling }
 import ./tide { Strength }
 
 fn screen(game: HostProcess) -> Text { terminal_after(game.terminal_output().bytes) }

@@ -1,4 +1,5 @@
-// Helpers for tests that begin in the middle of a tow.
+// Helpers for tests that begin in the middle of a tow. Those that set private fields are beside
+// their types: `staged` in game.tests, `laid_out` in rig.tests and `skip_to` in app.tests.
 import math { pi, tau }
 import random
 import ./bay
