@@ -1,6 +1,6 @@
 import ./app { skip_to }
 import ./flock { Motion }
-import ./game { Game, staged, with_speeds }
+import ./game { Game, at_tick, staged, with_speeds }
 import ./geometry { vec }
 import ./pace { tick }
 import ./player { Player }
@@ -8,6 +8,7 @@ import ./rig { link_count }
 import ./screens { screen_of }
 import ./staging { order_notches, settled }
 import ./tide { Strength }
+import ./view { frame_of }
 
 test "each fate has its own count, and each tug its own orders" {
   var game = staged(Tide { strength: :neap, eddy_phase: 0.0 }, Rig.new(), settled(101, 20, 3))
@@ -22,6 +23,18 @@ test "the tide and its clock are shown" {
   var player = Player.new()
   expect player.screen().contains("Flood ← 0.3 kn  3:00")
   expect player.wait(2s).contains("2:58")
+}
+
+test "the clock turns red at 0:30" {
+  (ticks_played, time, color) = each(
+    (2980, "0:31", Color.usual),
+    (2999, "0:31", Color.usual),
+    (3000, "0:30", Color.red),
+    (3600, "0:00", Color.red),
+  )
+  game = at_tick(Game.new(:neap, 1), Size(ticks_played), Flock.new())
+  top_line = frame_of(game, (80, 24)).runs()[0]
+  expect top_line.first_where(run => run.text.contains(time))?.style.color == color
 }
 
 test "the limit is shown, and the gauge and the boom both warn when it's passed" {

@@ -7,8 +7,9 @@ import ./flock { Flock }
 import ./game { Game }
 import ./job { Job }
 import ./light { Light }
+import ./pace { tick }
 import ./player { Player }
-import ./screens { chosen, replay_row, saving_warning, terminal_after }
+import ./screens { chosen, replay_row, saving_warning, terminal_after, tide_shown }
 import ./tide { Tide }
 
 with Env = FakeEnv.new(),
@@ -112,6 +113,25 @@ fn screen_after(options: Str, keys: Str = "") -> Text {
   last_screen()
 }
 
+test "Caps Lock doesn't matter for the pause's keys" {
+  run_as_written()
+  expect screen_after("", "\rP").contains("Paused")
+  playing = screen_after("", "\rPP")
+  expect not playing.contains("Paused") and not playing.contains("cast off")
+  expect screen_after("", "\rPPQ").contains("Paused")
+  expect screen_after("", "\rPPQR").contains("cast off")
+  Stdin.after(1s, "\rPPQRQ")
+  expect main() == 0
+}
+
+test "pasted text, and keys that the game has no use for, neither steer nor pause" {
+  run_as_written()
+  (paste, f5, ctrl_up, ctrl_w) = ("\x1b[200~wwq\x1b[201~", "\x1b[15~", "\x1b[1;5A", "\x17")
+  screen = screen_after("", "\rdl{paste}{f5}{ctrl_up}{ctrl_w}é")
+  expect not screen.contains("Paused")
+  expect screen.lines()[23].starts_with("L wasd →        R ijkl →        ")
+}
+
 test "--job and --tide each choose theirs, alone or together" {
   run_as_written()
   save_bests(160, 160)
@@ -204,6 +224,13 @@ test "any other name for a job or a tide, or none, is refused" {
   expect Log.lines.any(message => message.starts_with("tugs: {option} "))
 }
 
+test "a wrong name for a job is answered with the right ones" {
+  set_arguments("--job fog")
+  expect main() == 2
+  names = "first-spill, north-wind, worn-boom, night-shift"
+  expect Log.lines.any(message => message.contains("--job has to be one of {names} (see --help)"))
+}
+
 test "--help gives both options and all their names" {
   set_arguments("--help")
   _ = cli.read<Options>("tugs", prints_help: false) catch e { _ = cli.report(e) }
@@ -230,6 +257,29 @@ fn player_with(line: Str) -> Player {
   var player = Player.opening(find_logbook(options))
   player.app = start(options, find_logbook(options))
   player
+}
+
+test "with no orders, seed 1 shows the tide turn and ends at low water with its usual score" {
+  set_time_limit(120s)
+  (options, ebb_time, (penned, at_sea, afloat, slipped)) = each(
+    ("--seed 1", "1:41", (4, 168, 28, 0)),
+    ("--seed 1 --tide mean", "1:48", (4, 170, 26, 0)),
+    ("--seed 1 --tide spring", "1:53", (3, 196, 1, 23)),
+  )
+  var player = player_with(options)
+  var screen = player.press("\r")
+  var readings: List<(Text, Text)> = [tide_shown(screen)]
+  while player.app.phase is :playing {
+    screen = player.wait(tick)
+    readings.push(tide_shown(screen))
+  }
+
+  expect readings.has(("Flood ←", "2:20"))  // The slack starts partway through that second.
+  readings.dedup_by(((stage, _)) => stage)
+  expect readings == [("Flood ←", "3:00"), ("Slack ·", "2:20"), ("Ebb →", ebb_time)]
+  expect screen.contains("Low water") and screen.contains(" {penned} of 200 penned")
+  expect screen.contains(" {at_sea} gone to sea, {afloat} still afloat")
+  expect screen.contains(" {slipped} slipped under the boom")
 }
 
 test "a start on Night shift casts off in the dark, and its score gives the options back" {

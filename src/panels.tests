@@ -67,6 +67,20 @@ test "60, 110 and 160 ducks earn one, two and three stars" {
     and screen.contains(" {199 - penned} gone to sea, 1 still afloat")
 }
 
+test "the score's remark changes at 20, 60, 110 and 160 ducks" {
+  (scores, words) = each(
+    ([0, 19], "The sea thanks you for the ducks."),
+    ([20, 59], "Enough for a bath."),
+    ([60, 109], "A fair day's towing."),
+    ([110, 159], "The harbor master is impressed."),
+    ([160, 199], "All your ducks in a row!"),
+  )
+  for penned in scores {
+    var player = Player.arriving()
+    expect player.finish("1", Size(penned)).contains(words)
+  }
+}
+
 test "the score says how many ducks slipped under, and the next round starts from none" {
   var player = Player.arriving()
   take_over(edit player.app, run_over(3))

@@ -35,6 +35,11 @@ pub fn duck_cells(game: Game) -> Set<(Int, Int)> {
   cells
 }
 
+// The arrows that stand off the tugs' bows on an 80 by 24 screen, in reading order.
+pub fn bow_arrows(screen: Str) -> List<Char> {
+  screen.lines()[2..23].flat_map(line => line.char_list().filter(glyph => glyph is '←'..='↙'))
+}
+
 // The columns and rows of the screen's foam, counted from the bay's corner.
 pub fn foam_cells(screen: [Text]) -> Set<(Int, Int)> {
   var cells = Set<(Int, Int)>()
@@ -45,6 +50,13 @@ pub fn foam_cells(screen: [Text]) -> Set<(Int, Int)> {
   }
 
   cells
+}
+
+// The tide's stage and the time on the clock, from the end of the top line.
+pub fn tide_shown(screen: Str) -> (Text, Text) {
+  [.., stage, arrow, _, "kn", time] =
+    screen.lines()[0].words().list() else panic("no tide: {screen}")
+  ("{stage} {arrow}", time)
 }
 
 // The number of held ducks that an 80 by 24 screen gives, read without its colors.

@@ -3,7 +3,7 @@ import ./game { Game, staged, with_speeds }
 import ./job { Job }
 import ./player { Player }
 import ./rig { laid_out }
-import ./screens { foam_cells, screen_of }
+import ./screens { bow_arrows, foam_cells, screen_of }
 import ./staging { order_notches }
 import ./tide { Tide }
 
@@ -48,7 +48,23 @@ test "an arrow stands off each bow for each notch of speed, on every heading" {
   for middle in [vec(50.0, 22.0), vec(50.4, 22.7), vec(50.9, 23.9)] {
     var game = staged(water, laid_out(middle, vec(1.0, 0.0), 16.0, water), Flock.new())
     for hand in Hand.all { order_notches(edit game, hand, east, south) }
-    arrows = screen_of(game)[2..23].sum(line => line.char_list().count(glyph => glyph is '←'..='↙'))
-    expect arrows == 2 * max(east.abs(), south.abs())
+    arrows = bow_arrows(screen_of(game).join("\n"))
+    expect arrows.size == 2 * max(east.abs(), south.abs())
+  }
+}
+
+test "the arrow off a bow points the way that the tug is ordered" {
+  var player = Player.new()
+  for (keys, glyph) in [
+    ("d", '→'),
+    ("ds", '↘'),
+    ("s", '↓'),
+    ("as", '↙'),
+    ("a", '←'),
+    ("aw", '↖'),
+    ("w", '↑'),
+    ("dw", '↗'),
+  ] {
+    expect bow_arrows(player.press("e{keys}")) == [glyph]
   }
 }

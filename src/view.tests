@@ -1,6 +1,5 @@
-import ./game
+// What each key does. Tests of what the screen shows are beside the modules that draw it.
 import ./player { Player }
-import ./rig
 import ./staging { is_same }
 
 // A round's screen, with no panel over it. screens.tests has helpers that read one.
