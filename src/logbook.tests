@@ -49,12 +49,14 @@ test "a file that isn't a logbook is never overwritten" {
   expect_untouched(each("eggs\nmilk\n", "", "\{}", heading, "x".repeat(100_000)))
 }
 
-test "nor is any other" (contents: List<u8>) {
+test "a file of random bytes is never overwritten, even if it has a logbook's heading" (
+  contents: List<u8>,
+) {
   expect_untouched(contents)
   expect_untouched(concat([heading, contents]))
 }
 
-test "nor is a logbook that's cut short, has grown or has any bit changed" {
+test "a logbook that's cut short, has grown or has any bit changed is never overwritten" {
   good = encode(bests_of(first_game))
   expect_untouched(concat([good, "\n"]))
   for at in 0..good.size {
@@ -72,7 +74,7 @@ test "a full logbook is far under the size that's read" {
   expect encode(bests_of(full)).size < 1000
 }
 
-test "it's trouble if there's nowhere for a logbook, or it can't be read or written" {
+test "a load or a save fails if there's nowhere for a logbook, or it can't be read or written" {
   bests = bests_of(first_game)
   expect load(none) is none and save(none, bests) is none
   expect save("no/such/logbook", bests) is none
@@ -129,7 +131,7 @@ test "whatever fails while games save together, no saved best is lost or lowered
   }
 }
 
-test "nor if they're killed while saving" {
+test "no saved best is lost or lowered if games are killed while saving" {
   expect save(book, bests_of(first_game)) is not none
   simulate(() => sim.with_crashes(() => { _ = save_together() }))
   expect_kept(first_game)

@@ -42,7 +42,7 @@ test "the terminal is put back after SIGTERM" {
   expect Terminal.mode is :normal and Signals.exit_signal == :term
 }
 
-test "it says so if there's no terminal" {
+test "with no terminal, the game says so and exits with 1" {
   Terminal.attached = false
   expect main() == 1 and Log.lines.any(line => line.contains("can't use the terminal"))
 }
@@ -205,7 +205,7 @@ test "a logbook that can't be read opens no job for --job, and both are explaine
   expect briefing.lines()[0].contains("3:00") and briefing.lines()[23].starts_with("L wasd")
 }
 
-test "any other name for a job or a tide, or none, is refused" {
+test "a wrong or missing name for a job or a tide is refused" {
   (line, option) = each(
     ("--job fog", "--job"),
     ("--job north_wind", "--job"),
@@ -231,7 +231,7 @@ test "a wrong name for a job is answered with the right ones" {
   expect Log.lines.any(message => message.contains("--job has to be one of {names} (see --help)"))
 }
 
-test "--help gives both options and all their names" {
+test "--help gives --job and --tide, and all their names" {
   set_arguments("--help")
   _ = cli.read<Options>("tugs", prints_help: false) catch e { _ = cli.report(e) }
   help = Stdout.out.utf8_lossy()

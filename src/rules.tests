@@ -137,7 +137,7 @@ test "the rules hold on every tick of a wild round, and no tangle jams the tugs"
   expect record.longest_stall <= 2
 }
 
-test "they hold on each of the other jobs too" {
+test "the rules hold in wild rounds of North wind, Worn boom and Night shift" {
   set_time_limit(240s)
   (job, seed) = (each(Job.north_wind, Job.worn_boom, Job.night_shift), each(0..3))
   record = play_wildly(Strength.all[seed], seed, job)
@@ -222,7 +222,7 @@ test "the rules hold when a load is rammed into the quay, the container or the n
   expect rams.any(((_, nearest)) => nearest < 3.0)
 }
 
-test "they hold when it's rammed in a wind, or with a worn boom" {
+test "the rules hold when a load is rammed in a wind, or with a worn boom" {
   set_time_limit(120s)
   (job, obstacle) = (each(Job.north_wind, Job.worn_boom, Job.night_shift), each(Obstacle.all))
   for seed in 0..3 { expect ram(obstacle, seed, job).0.longest_stall <= 2 }
