@@ -6,7 +6,9 @@ import ./game { Game }
 import ./geometry { Vec, vec }
 import ./job { Job }
 import ./rig { Hand, folded, laid_out }
-import ./staging { any_tide, encloses, is_in_open_water, order_notches, slips, with_load }
+import ./staging {
+  any_tide, encloses, expect_safe_tick, is_in_open_water, limit_on, order_notches, with_load,
+}
 import ./tide { Tide }
 
 // Every order, east and south, that puts two arrows off the bow.
@@ -34,7 +36,7 @@ fn tow_from(take game: Game, orders: (Int, Int), under_way: Int = 13) -> Game {
     top = max(top, game.sweep.top_speed())
   }
 
-  expect top <= if game.job is :worn_boom { 15 } else { 20 }
+  expect top <= limit_on(game.job)
   expect top >= under_way and game.tide.tick >= start + 30  // Otherwise it never got under way.
   game
 }
@@ -111,7 +113,6 @@ test "on Worn boom, one notch stays within the limit on every heading, and keeps
 test "a straight tow from rest stays within the limit, whatever the load and the mouth" {
   set_time_limit(120s)
   (job, batch) = (each(Job.all), each(0..4))
-  limit = if job is :worn_boom { 15 } else { 20 }
   var ticks = 0
   for seed in batch * 12..batch * 12 + 12 {
     var rng = random.stream(seed, Int(job))
@@ -125,14 +126,13 @@ test "a straight tow from rest stays within the limit, whatever the load and the
 
     // The load spreads out, and swells if it's in a loop.
     for _ in 0..30 + rng.below(130) { game.step() }
-    if game.sweep.top_speed() > limit { continue }  // It isn't at rest.
+    if game.sweep.top_speed() > limit_on(job) { continue }  // It isn't at rest.
     for hand in Hand.all { order_notches(edit game, hand, orders.0, orders.1) }
     for _ in 0..120 {
       before = game.rig
       game.step()
       if not is_in_open_water(game) { break }
-      expect slips(game) == 0 and game.sweep.top_speed() <= limit
-      expect game.rig.joints != before.halted().joints  // Refusing the tick would keep them too.
+      expect_safe_tick(before, game)
       ticks += 1
     }
   }

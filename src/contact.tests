@@ -1,6 +1,7 @@
 import random
 import ./bay
 import ./helm { Command }
+import ./sweep { moving }
 
 type Tow { rig: Rig, ducks: List<Duck>, rng: random.Rng, width: F64 = raft.squeezed_width }
 
@@ -56,14 +57,7 @@ test "crossed tugs are held back by their load, and can steer out again" {
   expect tow.rig.tug(:right).position.y > before.tug(:right).position.y + 2.0
 }
 
-// A straight boom that runs north and south, through open water.
-fn line_at(x: F64) -> sweep.Line {
-  var line = [vec(x, 0.0); link_count + 1]
-  for index, edit point in line { point.y = 10.0 + F64(index) * 1.3 }
-  line
-}
-
-// Pushes that boom for two seconds at a row of 70 idle ducks, and returns how many go under.
+// Pushes a straight boom for two seconds at a row of 70 idle ducks, and returns how many go under.
 fn slipped_at(tenths: Int, limit: Tenths = 20) -> Int {
   var x = 40.0
   var ducks = List.filled_by(70, index => {
@@ -73,13 +67,7 @@ fn slipped_at(tenths: Int, limit: Tenths = 20) -> Int {
 
   stride = F64(tenths) / 10.0 * tide.knot * tick_seconds
   for _ in 0..40 {
-    push = Sweep {
-      before: line_at(x),
-      after: line_at(x + stride),
-      speeds: [tenths; link_count],
-      limit,
-    }
-
+    push = moving(x, x + stride, tenths, limit, north: 10.0, spacing: 1.3)
     motions = place_all(push, ducks, ducks.map(duck => duck.motion))
     for index, edit duck in ducks { duck.motion = motions[index] }
     x += stride
@@ -115,13 +103,7 @@ test "a duck that's shoved into any corner of the coast stays on the water" {
     vec(8.0, 11.0),
     vec(8.0, 33.0),
   )
-  far_away = Sweep {
-    before: line_at(70.0),
-    after: line_at(70.0),
-    speeds: [0; link_count],
-    limit: 20,
-  }
-
+  far_away = moving(70.0, 70.0)
   var shoves = 0
   for spot in 0..400 {
     from = corner + vec(F64(spot % 20 - 10), F64(spot / 20 - 10)) * 0.2

@@ -1,15 +1,15 @@
-import ./flock { Flock, Motion }
-import ./game { Game, staged }
+import ./flock { Motion }
+import ./game { Game }
 import ./rig { Hand, Rig }
+import ./staging { with_duck }
 import ./tide { Tide }
 
 // Returns where a lone duck is after three seconds. No gush is due, so every job draws the same
 // waves.
 fn drifted_from(start: Vec, job: Job) -> Vec {
   water = Tide { strength: :neap, eddy_phase: 0.0, tick: 1010 }
-  var flock = Flock.new()
-  flock.spill(Motion { position: start, velocity: water.current(start) + job.wind(start) })
-  var game = staged(water, Rig.new(), flock, job)
+  adrift = Motion { position: start, velocity: water.current(start) + job.wind(start) }
+  var game = with_duck(water, Rig.new(), adrift, job)
   for _ in 0..60 { game.step() }
   game.flock.ducks[0].motion.position
 }

@@ -6,20 +6,14 @@ import ./geometry { vec }
 import ./job { Job }
 import ./rig { Rig }
 import ./screens { duck_cells, screen_of }
-import ./staging { cells_of, settled }
+import ./staging { cells_of, settled, with_duck }
 import ./tide { Tide }
 import ./view { frame_of }
 
 const slack = Tide { strength: :neap, eddy_phase: 0.0, tick: 1100 }
 
-// The tugs are at (32, 14) and (32, 30).
-fn with_duck_at(position: Vec, job: Job) -> Game {
-  var flock = Flock.new()
-  flock.spill(Motion { position, velocity: vec(0.0, 0.0) })
-  staged(slack, Rig.new(), flock, job)
-}
-
 test "at night a duck or a splash shows only within 15 m of a tug, and is counted anyway" {
+  // The tugs are at (32, 14) and (32, 30).
   (position, is_lit) = each(
     (vec(44.0, 14.0), true),
     (vec(44.0, 30.0), true),
@@ -32,7 +26,7 @@ test "at night a duck or a splash shows only within 15 m of a tug, and is counte
   )
   job = each(Job.all)
   is_shown = is_lit or job is not :night_shift
-  game = with_duck_at(position, job)
+  game = with_duck(slack, Rig.new(), Motion { position, velocity: vec(0.0, 0.0) }, job)
   expect duck_cells(game) == if is_shown { cells_of([position]) } else { Set() }
   expect screen_of(game)[0].starts_with("Afloat 1 ")
   expect screen_of(with_splash(game, position))[2..23].any(line => line.contains("O")) == is_shown

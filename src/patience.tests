@@ -7,7 +7,8 @@ import ./geometry { vec }
 import ./job { Job }
 import ./rig { Hand, laid_out }
 import ./staging {
-  any_tide, cells_of, encloses, is_in_open_water, measured, order_notches, slips, with_load,
+  any_tide, cells_of, encloses, expect_safe_tick, is_in_open_water, measured, order_notches, slips,
+  with_load,
 }
 import ./tide { Tide }
 
@@ -38,9 +39,10 @@ test "in open water, one notch never puts the boom over the limit, or a duck und
     var rng = random.new(seed), game = loaded_anyhow(job, edit rng)
     for tick in 0..600 {
       if tick == 0 or rng.chance(0.006) { change_course(edit game, 1, edit rng) }
+      before = game.rig
       game.step()
       if not is_in_open_water(game) { break }
-      expect slips(game) == 0 and game.sweep.top_speed() <= 20
+      expect_safe_tick(before, game)
       ticks += 1
     }
   }
@@ -63,8 +65,7 @@ test "however full a loop is, one notch can work it and let it go without losing
       before = game.rig
       game.step()
       if not is_in_open_water(game) { break }
-      expect slips(game) == 0 and game.sweep.top_speed() <= 20
-      expect game.rig.joints != before.halted().joints  // Refusing the tick would keep them too.
+      expect_safe_tick(before, game)
       ticks += 1
     }
   }

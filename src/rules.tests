@@ -9,7 +9,7 @@ import ./geometry { Vec, distance, vec }
 import ./helm { Command }
 import ./job { Job }
 import ./rig { Hand, laid_out, unloaded }
-import ./staging { measured, order_notches, with_load }
+import ./staging { measured, order_notches, stood_still, with_load }
 import ./tide { Strength, Tide }
 
 fn turn(from: Vec, to: Vec) -> F64 { from.cross(to).atan2(from.dot(to)) }
@@ -122,7 +122,7 @@ fn play_wildly(strength: Strength, seed: Int, job: Job = :first_spill) -> Record
     before = game
     game.step()
     check_tick(before, game, edit record)
-    stall = if game.rig.joints == before.rig.halted().joints { stall + 1 } else { 0 }
+    stall = if stood_still(before.rig, game.rig) { stall + 1 } else { 0 }
     record.longest_stall = max(record.longest_stall, stall)
   }
 
@@ -171,7 +171,7 @@ fn head_for(edit game: Game, hand: Hand, aim: Vec, notches: Int) {
 // Whether the whole tick was refused. A rig that's pressed flat against the net can also come to
 // rest by itself, and then it stays there even with no ducks, and with slack in the boom.
 fn is_jammed(before: Game, after: Game) -> Bool {
-  after.rig.joints == before.rig.halted().joints
+  stood_still(before.rig, after.rig)
     and (before.rig.mouth() > 25.0 or unloaded(before.rig, after.tide).joints != after.rig.joints)
 }
 

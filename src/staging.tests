@@ -43,6 +43,13 @@ pub fn with_load(water: Tide, rig: Rig, load: Int, job: Job = :first_spill) -> G
   staged(water, rig, flock, job)
 }
 
+// Returns a round that has one duck.
+pub fn with_duck(water: Tide, rig: Rig, motion: Motion, job: Job = :first_spill) -> Game {
+  var flock = Flock.new()
+  flock.spill(motion)
+  staged(water, rig, flock, job)
+}
+
 // Whether nothing is touching the land, or has reached the harbor's shelter or the edge of the map.
 pub fn is_in_open_water(game: Game) -> Bool {
   game.rig.joints.all(
@@ -59,6 +66,20 @@ pub fn measured(rig: Rig) -> F64 {
 
 // How many ducks went under the boom in the last tick.
 pub fn slips(game: Game) -> Int { game.splashes.count(splash => splash.tick == game.tide.tick) }
+
+// Whether a tick left the rig where it was and at rest, as a refused one does.
+pub fn stood_still(before: Rig, after: Rig) -> Bool { after.joints == before.halted().joints }
+
+// The limit that README.md gives for a job, in tenths of a knot.
+pub fn limit_on(job: Job) -> Int {
+  if job is :worn_boom { 15 } else { 20 }
+}
+
+// Checks the tick of safe towing that moved the rig on from `before`.
+pub fn expect_safe_tick(before: Rig, game: Game) {
+  expect slips(game) == 0 and game.sweep.top_speed() <= limit_on(game.job)
+  expect not stood_still(before, game.rig)  // Refusing the tick would keep the ducks too.
+}
 
 // Whether two rounds have the same tide, rig and ducks.
 pub fn is_same(a: Game, b: Game) -> Bool { (a.tide, a.rig, a.flock) == (b.tide, b.rig, b.flock) }

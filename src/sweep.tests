@@ -2,15 +2,24 @@ import random
 import ./rig { resting_at }
 import ./tide { Strength }
 
-// A straight boom that runs south from y = 0 to y = 20.
-fn straight(x: F64) -> Line {
-  var line = [vec(x, 0.0); link_count + 1]
-  for index, edit point in line { point.y = F64(index) }
-  line
+// A tick in which a straight boom moves east or west. It runs south from y = `north`, with its
+// joints `spacing` apart.
+pub fn moving(
+  from_x: F64,
+  to_x: F64,
+  speed: Tenths = 0,
+  limit: Tenths = 20,
+  north: F64 = 0.0,
+  spacing: F64 = 1.0,
+) -> Sweep {
+  (before, after) = (straight(from_x, north, spacing), straight(to_x, north, spacing))
+  Sweep { before, after, speeds: [speed; link_count], limit }
 }
 
-fn moving(from_x: F64, to_x: F64, speed: Tenths = 0, limit: Tenths = 20) -> Sweep {
-  Sweep { before: straight(from_x), after: straight(to_x), speeds: [speed; link_count], limit }
+fn straight(x: F64, north: F64, spacing: F64) -> Line {
+  var line = [vec(x, 0.0); link_count + 1]
+  for index, edit point in line { point.y = north + F64(index) * spacing }
+  line
 }
 
 test "a duck can't swim through a slow boom, even exactly at a joint" {

@@ -5,16 +5,15 @@ import ./flock { Flock, Motion }
 import ./game { Game, staged }
 import ./geometry { Vec, distance, vec }
 import ./rig { Hand, folded, resting_at }
-import ./staging { order_notches }
+import ./staging { order_notches, with_duck }
 import ./tide { Strength, Tide }
 
 // Returns a round with its tugs stopped, and a fold closing on a duck that's `astern` meters back.
 fn pinching(water: Tide, facing: Vec, closing: F64, astern: F64) -> Game {
   middle = vec(50.0, 22.0) + facing * 6.0
   position = middle - facing * astern
-  var flock = Flock.new()
-  flock.spill(Motion { position, velocity: water.current(position) })
-  staged(water, folded(middle, facing, closing, water), flock)
+  adrift = Motion { position, velocity: water.current(position) }
+  with_duck(water, folded(middle, facing, closing, water), adrift)
 }
 
 fn expect_quiet_drift(take game: Game) {
