@@ -39,7 +39,7 @@ pub type Game {
 pub fn Game.new(strength: Strength, seed: Int, job: Job = :first_spill) -> Game {
   var rng = random.new(seed)
   (water, rig) = (Tide { strength, eddy_phase: rng.float() * tau }, Rig.new())
-  sweep = Sweep.between(rig, rig, water, job.speed_limit)
+  sweep = Sweep.between(rig, rig, water, job.boom.speed_limit)
   Game { job, tide: water, rig, flock: Flock.new(), sweep, rng }
 }
 
@@ -69,7 +69,7 @@ pub fn Game.steer(edit self, hand: Hand, command: Command) {
 pub fn Game.step(edit self) {
   // A duck crosses the boom only where it's over the limit, by the speeds that are then shown.
   claim if not (old self).is_over() {
-    identical(@sweep, Sweep.between(old @rig, @rig, @tide, @job.speed_limit))
+    identical(@sweep, Sweep.between(old @rig, @rig, @tide, @job.boom.speed_limit))
       and every index, duck in old @flock.ducks {
         if duck.fate is :afloat {
           @sweep.allows(duck.motion.position, @flock.ducks[index].motion.position)
@@ -130,7 +130,7 @@ pub fn Game.step(edit self) {
   wishes = drift.drifted(@flock.ducks, @tide, @job, edit @rng)
   is_safe = is_safe_towing(@job, @rig) and not @is_rushed
   outcome =
-    contact.settle(@rig, @tide, @job.speed_limit, @flock.ducks, wishes, @duck_width, is_safe)
+    contact.settle(@rig, @tide, @job.boom.speed_limit, @flock.ducks, wishes, @duck_width, is_safe)
   (@rig, @sweep) = (outcome.rig, outcome.sweep)
   @is_rushed = not is_safe and @sweep.top_speed() > @sweep.limit
   @splashes.retain(splash => @tide.tick - splash.tick < splash_ticks)
@@ -144,13 +144,8 @@ pub fn Game.step(edit self) {
 
 // Whether the briefing and README.md call this safe in open water.
 fn is_safe_towing(job: Job, rig: Rig) -> Bool {
-  match (job, rig.notches()) {
-    (:worn_boom, 1) => rig.is_towing_straight()
-    (:worn_boom, _) => false
-    (_, 0 | 1) => true
-    (_, 2) => rig.is_towing_straight()
-    else => false
-  }
+  (job.boom.tangle_notches is some(most) and rig.notches() <= most)
+    or (rig.notches() <= job.boom.tow_notches and rig.is_towing_straight())
 }
 
 // Whether a tick did no harm in open water: no duck went under, and the boom stayed within the

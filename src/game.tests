@@ -13,7 +13,7 @@ pub fn with_splash(game: Game, position: Vec) -> Game {
 
 // Returns a round that has reached this state, for tests that can't wait to steer there.
 pub fn staged(water: Tide, rig: Rig, flock: Flock, job: Job = :first_spill) -> Game {
-  sweep = Sweep.between(rig, rig, water, job.speed_limit)
+  sweep = Sweep.between(rig, rig, water, job.boom.speed_limit)
   Game { job, tide: water, rig, flock, sweep, rng: random.new(1) }
 }
 

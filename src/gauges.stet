@@ -114,7 +114,7 @@ pub proof fn warns_of_every_slip(sweep: Sweep, link: Link, from: Vec, to: Vec) {
     and speed_verdict(sweep.top_speed(), sweep.limit).0 == "TOO FAST"
 }
 
-fn knots(speed: Tenths) -> Text { "{speed / 10}.{speed % 10}" }
+pub fn knots(speed: Tenths) -> Text { "{speed / 10}.{speed % 10}" }
 
 pub fn mouth_gauge(rig: Rig) -> List<Run> {
   [plain("Mouth {rig.mouth().to_fixed(0).pad_start(2)}/{boom_length} m")]

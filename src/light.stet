@@ -2,18 +2,16 @@
 import ./game { Game }
 import ./geometry { Vec, distance }
 
-const lamp_reach = 15.0
-
-pub type Light = daylight | lamps(left: Vec, right: Vec)
+pub type Light = daylight | lamps(left: Vec, right: Vec, reach: F64)
 
 pub fn Light.of(game: Game) -> Light {
-  if game.job is not :night_shift { return :daylight }
-  :lamps(game.rig.tug(:left).position, game.rig.tug(:right).position)
+  reach = game.job.lamp_reach else return :daylight
+  :lamps(game.rig.tug(:left).position, game.rig.tug(:right).position, reach)
 }
 
 pub fn Light.reaches(self, point: Vec) -> Bool {
   match self {
     :daylight => true
-    :lamps(left, right) => min(distance(point, left), distance(point, right)) <= lamp_reach
+    :lamps(left, right, reach) => min(distance(point, left), distance(point, right)) <= reach
   }
 }

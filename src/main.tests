@@ -287,7 +287,7 @@ test "a start on Night shift casts off in the dark, and its score gives the opti
   var player = player_with("--seed 7 --tide mean --job night-shift")
   expect chosen(player.screen()) == ["2 Mean tide", "Night shift"]
   _ = player.press("\r")
-  expect player.app.phase is :playing and Light.of(player.app.game) is :lamps(_, _)
+  expect player.app.phase is :playing and Light.of(player.app.game) is :lamps(_, _, _)
   expect replay_row(player.finish("", 0)) == "--job night-shift --tide mean --seed 7"
 }
 

@@ -4,8 +4,8 @@ import extra/tui { Run, Style }
 import ./app { App }
 import ./bests { Score, most_stars, stars_for }
 import ./flock { cargo }
-import ./gauges { bright, plain }
-import ./job { Job }
+import ./gauges { bright, knots, plain }
+import ./job { Job, SafeNotches }
 import ./sprites { duck_color, hull_color }
 import ./tide { Strength }
 
@@ -37,8 +37,13 @@ fn beside_duck(children: fn()) {
 
 fn key_hint(key: Str, action: Str) -> List<Run> { [bright(key, :cyan), plain(" {action}   ")] }
 
+table in_words(notches: SafeNotches) -> Str {
+  1 => "One"
+  2 => "Two"
+}
+
 fn controls(job: Job) {
-  safe_notches = if job is :worn_boom { "One" } else { "Two" }
+  safe_notches = in_words(job.boom.tow_notches)
   ui.column(() => {
     ui.styled_text([
       bright("Left tug   w a s d", hull_color(:left)),
@@ -113,11 +118,19 @@ fn best_score(best: Score?) -> Run {
   bright("{"{penned}".pad_start(4)} {rating(penned)}".pad_end(column_width), duck_color)
 }
 
-table difference(job: Job) -> Str {
-  :first_spill => "A calm day and a sound boom: it's just you and the tide."
-  :north_wind  => "A wind carries the ducks south, everywhere but in the harbor."
-  :worn_boom   => "The boom is worn, and lets ducks under from just over 1.5 knots."
-  :night_shift => "You see only 15 m from each tug, and a wind carries the ducks north."
+fn difference(job: Job) -> Text {
+  match job {
+    :first_spill => "A calm day and a sound boom: it's just you and the tide."
+    :north_wind => "A wind carries the ducks south, everywhere but in the harbor."
+    :worn_boom => {
+      limit = knots(job.boom.speed_limit)
+      "The boom is worn, and lets ducks under from just over {limit} knots."
+    }
+    :night_shift => {
+      reach = job.lamp_reach else panic("Night shift has lamps")
+      "You see only {reach} m from each tug, and a wind carries the ducks north."
+    }
+  }
 }
 
 pub fn pause(job: Job) {
