@@ -6,8 +6,9 @@ import ./flock { Duck, Motion }
 import ./geometry { Vec, vec, distance, nearest_fraction }
 import ./raft { Raft, duck_mass, reach, standoff }
 import ./rig { Rig, has_same_orders, link_count }
+import ./safe_towing { Brake, needs_brake }
 import ./sweep { Link, Sweep, Tenths, allows_rest, point_on }
-import ./tide { Tide, knot, tick_seconds }
+import ./tide { Tide, tick_seconds }
 
 // Ducks go under at one of this many speeds, a tenth of a knot apart from the limit up. So a little
 // haste loses a few, and a lot loses them all.
@@ -21,93 +22,95 @@ const nudges = List.filled_by(64, index => {
 
 const whip_speed: Tenths = 100
 
-pub data Outcome { rig: Rig, sweep: Sweep, motions: List<Motion> }
-
-// How often a tick is tried before it's refused, and how much heavier each try makes a pinched
-// duck.
-const tries = 8
-const pinch_weight = 30.0
-
-// `wishes` has the motion that each duck would have if there were no boom. `is_safe` says that the
-// towing is of a kind that mustn't go over the limit in open water.
-pub fn settle(
+// What a tick starts from. `wishes` has the motion that each duck would have if there were no boom.
+pub data Scene {
   rig: Rig,
   water: Tide,
   limit: Tenths,
   ducks: [Duck],
   wishes: [Motion],
   duck_width: F64,
-  is_safe: Bool,
-) -> Outcome {
-  require wishes.size == ducks.size
-  claim identical(result.sweep, Sweep.between(rig, result.rig, water, limit))
-  claim result.sweep.limit == limit
-  claim obeys(result.sweep, ducks, result.motions)
-  claim has_same_orders(result.rig, rig)  // even if the tick is refused
-  claim never_whips(rig, result.rig, result.sweep)
-  claim if is_safe and rig.is_in_open_water() and result.rig.is_in_open_water() {
-    (result.sweep.top_speed() <= limit or identical(result.rig, rig.halted()))
-      and every index, duck in ducks {
+}
+
+pub data Outcome { rig: Rig, sweep: Sweep, motions: List<Motion> }
+
+// `is_safe` says that safe_towing.stet's promise covers this tick.
+pub fn settle(scene: Scene, is_safe: Bool) -> Outcome {
+  require scene.wishes.size == scene.ducks.size
+  claim is_lawful(scene, result)  // even if the tick is refused
+  claim never_whips(scene.rig, result.rig, result.sweep)
+  claim if is_safe and scene.rig.is_in_open_water() and result.rig.is_in_open_water() {
+    (result.sweep.top_speed() <= scene.limit or identical(result.rig, scene.rig.halted()))
+      and every index, duck in scene.ducks {
         if duck.fate is :afloat {
           result.sweep.holds(duck.motion.position, result.motions[index].position)
         }
       }
   }
 
-  // A duck in a narrow crack of the boom can be too light to hold it open, and have nowhere to go.
-  var masses = List.filled(ducks.size, duck_mass)
-  var top_speed: F64? = none
-  for _ in 0..tries {
-    outcome = try_tick(
-      rig, water, limit, ducks, wishes, masses, duck_width, top_speed,
-    ) catch Pinched { duck } {
-      masses[duck] *= pinch_weight
-      continue
-    }
-
-    // A packed load is a spring, which can throw the boom much faster than the tugs are going.
-    if is_safe and is_too_fast_in_open_water(rig, outcome) {
-      top_speed = F64(limit) / 10.0 * knot
-      continue
-    }
-
-    if is_whipping(rig, outcome.sweep) { break }
-    return outcome
+  var attempts = Attempts { masses: List.filled(scene.ducks.size, duck_mass) }
+  var outcome = attempts.play(scene, brake: none) else return refused(scene)
+  if is_safe and needs_brake(scene.rig, outcome.rig, outcome.sweep) {
+    outcome = attempts.play(scene, Brake(scene.limit)) else return refused(scene)
+    if needs_brake(scene.rig, outcome.rig, outcome.sweep) { return refused(scene) }
   }
 
-  // Otherwise everything waits for a tick.
-  halted = rig.halted()
-  sweep = Sweep.between(rig, halted, water, limit)
-  motions = ducks.map(duck => duck.motion)
-  prove every duck in ducks { sweep.allows(duck.motion.position, duck.motion.position) } by {
+  if is_whipping(scene.rig, outcome.sweep) { refused(scene) } else { outcome }
+}
+
+// Everything waits for a tick.
+fn refused(scene: Scene) -> Outcome {
+  claim is_lawful(scene, result) and identical(result.rig, scene.rig.halted())
+  claim every index, duck in scene.ducks {
+    result.sweep.holds(duck.motion.position, result.motions[index].position)
+  }
+
+  halted = scene.rig.halted()
+  sweep = Sweep.between(scene.rig, halted, scene.water, scene.limit)
+  motions = scene.ducks.map(duck => duck.motion)
+  prove every duck in scene.ducks { sweep.allows(duck.motion.position, duck.motion.position) } by {
     allows_rest(sweep, duck.motion.position)
   }
 
   Outcome { rig: halted, sweep, motions }
 }
 
-// How fast the boom goes depends on which ducks it holds. So it first holds them all, and lets some
-// go only if it's over the limit even then.
-fn try_tick(
-  rig: Rig,
-  water: Tide,
-  limit: Tenths,
-  ducks: [Duck],
-  wishes: [Motion],
-  masses: [F64],
-  duck_width: F64,
-  top_speed: F64?,
-) -> Outcome {
-  require wishes.size == ducks.size
-  claim if succeeds {
-    identical(result.sweep, Sweep.between(rig, result.rig, water, limit))
-      and result.sweep.limit == limit
-      and obeys(result.sweep, ducks, result.motions)
-      and has_same_orders(result.rig, rig)
+// How often a tick is tried before it's refused. Tries that pinch a duck, and tries that have to be
+// played again with a brake, all count.
+const tries = 8
+const pinch_weight = 30.0  // how much heavier a duck gets each time that it's pinched
+
+// What's left of a tick's tries, and how heavy they've made each duck.
+type Attempts { masses: List<F64>, left: Int = tries }
+
+// A duck in a narrow crack of the boom can be too light to hold it open, and have nowhere to go. So
+// this makes such a duck heavier, and tries again. It returns none when the tries run out.
+fn Attempts.play(edit self, scene: Scene, brake: Brake?) -> Outcome? {
+  require scene.wishes.size == scene.ducks.size
+  claim if result is some(outcome) { is_lawful(scene, outcome) }
+
+  while @left > 0 {
+    @left -= 1
+    outcome = try_tick(scene, @masses, brake) catch Pinched { duck } {
+      @masses[duck] *= pinch_weight
+      continue
+    }
+
+    return outcome
   }
 
+  none
+}
+
+// How fast the boom goes depends on which ducks it holds. So it first holds them all, and lets some
+// go only if it's over the limit even then.
+fn try_tick(scene: Scene, masses: [F64], brake: Brake?) -> Outcome {
+  require scene.wishes.size == scene.ducks.size
+  claim if succeeds { is_lawful(scene, result) }
+
+  Scene { rig, water, limit, ducks, wishes, duck_width } = scene
   var load = Raft(rig.joints, ducks, wishes, masses, duck_width, (_, _) => true)
-  var next = rig.advanced(water, edit load, top_speed)
+  var next = rig.advanced(water, edit load, brake)
   var sweep = Sweep.between(rig, next, water, limit)
   if sweep.top_speed() > limit {
     load = Raft(rig.joints, ducks, wishes, masses, duck_width, (link, duck) => {
@@ -115,17 +118,11 @@ fn try_tick(
       was_pinched or sweep.speeds[link] <= holding_speed(limit, duck)
     })
 
-    next = rig.advanced(water, edit load, top_speed)
+    next = rig.advanced(water, edit load, brake)
     sweep = Sweep.between(rig, next, water, limit)
   }
 
   Outcome { rig: next, sweep, motions: place_all(sweep, ducks, load.amend(wishes)) }
-}
-
-fn is_too_fast_in_open_water(rig: Rig, outcome: Outcome) -> Bool {
-  outcome.sweep.top_speed() > outcome.sweep.limit
-    and rig.is_in_open_water()
-    and outcome.rig.is_in_open_water()
 }
 
 // The boom's damping keeps it well short of this, but doesn't guarantee to.
@@ -135,6 +132,14 @@ fn is_whipping(rig: Rig, sweep: Sweep) -> Bool {
 
 // The fastest that a link can go and still hold this duck.
 fn holding_speed(limit: Tenths, duck: Int) -> Tenths { limit + duck % buoyancies }
+
+// Whether the sweep is the rig's true one, the ducks obey it, and both tugs' orders stand.
+spec fn is_lawful(scene: Scene, outcome: Outcome) -> Bool {
+  identical(outcome.sweep, Sweep.between(scene.rig, outcome.rig, scene.water, scene.limit))
+    and outcome.sweep.limit == scene.limit
+    and obeys(outcome.sweep, scene.ducks, outcome.motions)
+    and has_same_orders(outcome.rig, scene.rig)
+}
 
 // Whether the moves take no duck through a slow link, or onto the land.
 pub spec fn obeys(sweep: Sweep, ducks: [Duck], motions: [Motion]) -> Bool {

@@ -1,60 +1,59 @@
-import random
 import ./bay
+import ./flock { Flock }
+import ./game { Game, move_unbraked, staged }
 import ./helm { Command }
 import ./sweep { moving }
-
-type Tow { rig: Rig, ducks: List<Duck>, rng: random.Rng, width: F64 = raft.squeezed_width }
 
 const high_water = Tide { strength: :mean, eddy_phase: 0.0, tick: 1100 }
 
 // Thirty ducks in the pocket, which opens to the east.
-fn loaded() -> Tow {
-  ducks = List.filled_by(30, index => {
+fn loaded() -> Game {
+  var flock = Flock.new()
+  for index in 0..30 {
     position = vec(26.0 + F64(index % 5), 19.5 + F64(index / 5))
-    Duck { motion: Motion { position, velocity: vec(0.0, 0.0) }, fate: :afloat }
-  })
-
-  Tow { rig: Rig.new(), ducks, rng: random.new(1) }
-}
-
-fn Tow.run(edit self, left: [Command], right: [Command], seconds: Int) {
-  for command in left { @rig.steer(:left, command) }
-  for command in right { @rig.steer(:right, command) }
-  for _ in 0..seconds * tide.ticks_per_second {
-    @width = raft.width_after(@width, @rig.joints)
-    wishes = drift.drifted(@ducks, high_water, :first_spill, edit @rng)
-    outcome = settle(@rig, high_water, 20, @ducks, wishes, @width, is_safe: false)
-    @rig = outcome.rig
-    for index, edit duck in @ducks { duck.motion = outcome.motions[index] }
+    flock.spill(Motion { position, velocity: vec(0.0, 0.0) })
   }
+
+  staged(high_water, Rig.new(), flock)
 }
 
-fn Tow.kept(self) -> Int {
-  @ducks.count(duck => duck.motion.position.x > @rig.joints[link_count / 2].position.x)
+// These tows are of the physics alone, since safe towing's brake would hide its faults.
+fn tow(edit game: Game, left: [Command], right: [Command], seconds: Int) {
+  for command in left { game.steer(:left, command) }
+  for command in right { game.steer(:right, command) }
+  for _ in 0..seconds * tide.ticks_per_second { move_unbraked(edit game) }
+}
+
+fn kept(game: Game) -> Int {
+  game.flock.ducks.count(
+    duck => duck.motion.position.x > game.rig.joints[link_count / 2].position.x
+  )
 }
 
 test "a load that's towed at two notches is all kept" {
-  var tow = loaded()
-  tow.run([:east, :east], [:east, :east], 10)
-  expect tow.rig.tug(:left).position.x > 55.0 and tow.kept() == 30
+  var game = loaded()
+  tow(edit game, [:east, :east], [:east, :east], 10)
+  expect game.rig.tug(:left).position.x > 55.0 and kept(game) == 30
 }
 
 test "a load that's towed at full speed slips under" {
-  var tow = loaded()
-  tow.run([:east, :east, :east], [:east, :east, :east], 7)
-  expect tow.kept() <= 5
+  var game = loaded()
+  tow(edit game, [:east, :east, :east], [:east, :east, :east], 7)
+  expect kept(game) <= 5
 }
 
 test "crossed tugs are held back by their load, and can steer out again" {
-  var tow = loaded()
-  tow.run([:east], [:east, :east], 2)
-  tow.run([:south], [:west, :north], 16)
-  expect tow.rig.mouth() < 15.0
+  var game = loaded()
+  tow(edit game, [:east], [:east, :east], 2)
+  tow(edit game, [:south], [:west, :north], 16)
+  expect game.rig.mouth() < 15.0
 
-  before = tow.rig
-  tow.run([:stop, :north, :east], [:stop, :south, :west], 4)  // They have to pass each other.
-  expect tow.rig.tug(:left).position.y < before.tug(:left).position.y - 2.0
-  expect tow.rig.tug(:right).position.y > before.tug(:right).position.y + 2.0
+  before = game.rig
+
+  // They have to pass each other.
+  tow(edit game, [:stop, :north, :east], [:stop, :south, :west], 4)
+  expect game.rig.tug(:left).position.y < before.tug(:left).position.y - 2.0
+  expect game.rig.tug(:right).position.y > before.tug(:right).position.y + 2.0
 }
 
 // Pushes a straight boom for two seconds at a row of 70 idle ducks, and returns how many go under.

@@ -11,6 +11,7 @@ import ./helm { Command }
 import ./job { Job }
 import ./raft
 import ./rig { Hand, Rig, has_same_orders, link_count, only_one_obeyed }
+import ./safe_towing
 import ./sweep { Sweep }
 import ./tide { Strength, Tide }
 
@@ -126,13 +127,25 @@ pub fn Game.step(edit self) {
   }
 
   @tide.tick += 1
+  @move_all(is_safe: safe_towing.covers(@job.boom, @rig, @is_rushed))
+}
+
+// Moves the rig and the ducks on by a tick, and notes which ducks went under the boom.
+fn Game.move_all(edit self, is_safe: Bool) {
   @duck_width = raft.width_after(@duck_width, @rig.joints)
   wishes = drift.drifted(@flock.ducks, @tide, @job, edit @rng)
-  is_safe = is_safe_towing(@job, @rig) and not @is_rushed
-  outcome =
-    contact.settle(@rig, @tide, @job.boom.speed_limit, @flock.ducks, wishes, @duck_width, is_safe)
+  scene = contact.Scene {
+    rig: @rig,
+    water: @tide,
+    limit: @job.boom.speed_limit,
+    ducks: @flock.ducks,
+    wishes,
+    duck_width: @duck_width,
+  }
+
+  outcome = contact.settle(scene, is_safe)
   (@rig, @sweep) = (outcome.rig, outcome.sweep)
-  @is_rushed = not is_safe and @sweep.top_speed() > @sweep.limit
+  @is_rushed = safe_towing.is_rushed(is_safe, @sweep)
   @splashes.retain(splash => @tide.tick - splash.tick < splash_ticks)
   for duck in slips(@sweep, @flock, outcome.motions) {
     @splashes.push(Splash { position: outcome.motions[duck].position, tick: @tide.tick })
@@ -140,12 +153,6 @@ pub fn Game.step(edit self) {
   }
 
   @flock.move_to(outcome.motions)
-}
-
-// Whether the briefing and README.md call this safe in open water.
-fn is_safe_towing(job: Job, rig: Rig) -> Bool {
-  (job.boom.tangle_notches is some(most) and rig.notches() <= most)
-    or (rig.notches() <= job.boom.tow_notches and rig.is_towing_straight())
 }
 
 // Whether a tick did no harm in open water: no duck went under, and the boom stayed within the

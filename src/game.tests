@@ -22,6 +22,9 @@ pub fn at_tick(game: Game, tick: Size, flock: Flock) -> Game {
   Game { ..game, tide: Tide { ..game.tide, tick }, flock, splashes: [] }
 }
 
+// Plays a tick with no brake, in which the tide stands still and nothing spills.
+pub fn move_unbraked(edit game: Game) { game.move_all(is_safe: false) }
+
 test "left alone, the container empties and the ebb takes nearly every duck" {
   var game = Game.new(each(Strength.all), 5)
   while not game.is_over() {

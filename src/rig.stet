@@ -3,6 +3,7 @@ import ./bay
 import ./geometry { Vec, vec, distance }
 import ./helm { Command, Helm, has_obeyed }
 import ./raft { Raft }
+import ./safe_towing { Brake }
 import ./tide { Tide, tick_seconds }
 
 pub const boom_length = 26.0
@@ -128,13 +129,12 @@ pub fn Rig.steer(edit self, hand: Hand, command: Command) {
   }
 }
 
-// Returns where the rig will be in a tick, and moves the raft on with it. With a `top_speed`, no
-// joint goes faster than that through the water, unless it runs into something.
-pub fn Rig.advanced(self, water: Tide, edit raft: Raft, top_speed: F64? = none) -> Rig {
+// Returns where the rig will be in a tick, and moves the raft on with it.
+pub fn Rig.advanced(self, water: Tide, edit raft: Raft, brake: Brake? = none) -> Rig {
   var joints = @joints
   currents = @joints.map(joint => water.current(joint.position))
   for step in 1..=substeps {
-    substep(edit joints, edit raft, @left, @right, currents, top_speed, F64(step) / F64(substeps))
+    substep(edit joints, edit raft, @left, @right, currents, brake, F64(step) / F64(substeps))
   }
 
   // The solver only approximates the boom's pull and the land's push, so this has the last word.
@@ -159,7 +159,7 @@ fn substep(
   left: Helm,
   right: Helm,
   currents: [Vec],
-  top_speed: F64?,
+  brake: Brake?,
   progress: F64,
 ) {
   before = joints
@@ -178,26 +178,13 @@ fn substep(
   for link in 0..link_count { space(edit joints, link, link + 1, link_length, link_length) }
   for link in reverse 0..link_count { space(edit joints, link, link + 1, link_length, link_length) }
   space(edit joints, 0, link_count, tug_radius * 2.0, boom_length - 0.05)
-  if top_speed is some(speed) { hold_back(edit joints, before, currents, speed) }
+  if brake is some(applied) {
+    applied.hold_back(edit joints, before, currents, substep_seconds)
+  }
 
   for index, edit joint in joints {
     joint.position = keep_in_bounds(joint.position, joint_radius(index))
     joint.velocity = (joint.position - before[index].position) / substep_seconds
-  }
-}
-
-// Shortens each joint's move through the water until the fastest is at `top_speed`. They're all
-// shortened in proportion, so the links keep their length.
-fn hold_back(edit joints: Chain, before: Chain, currents: [Vec], top_speed: F64) {
-  adrift =
-    List.filled_by(joints.size, index => before[index].position + currents[index] * substep_seconds)
-  var fastest = top_speed
-  for index, joint in joints {
-    fastest = max(fastest, distance(adrift[index], joint.position) / substep_seconds)
-  }
-
-  for index, edit joint in joints {
-    joint.position = adrift[index].mix(joint.position, top_speed / fastest)
   }
 }
 
