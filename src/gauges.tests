@@ -2,7 +2,7 @@ import ./app { skip_to }
 import ./flock { Motion }
 import ./game { Game, at_tick, staged, with_speeds }
 import ./geometry { vec }
-import ./pace { tick }
+import ./pace { tick_duration }
 import ./player { Player }
 import ./rig { link_count }
 import ./screens { screen_of }
@@ -86,7 +86,7 @@ test "on Worn boom, the gauge passes its mark at 1.6 knots and not at 1.5" {
 test "two notches on a diagonal doesn't trip the gauge" {
   var player = Player.new()
   _ = player.press(each("ddllsskk", "ddllwwii"))
-  for _ in 0..60 { expect not player.wait(tick).contains("TOO FAST") }
+  for _ in 0..60 { expect not player.wait(tick_duration).contains("TOO FAST") }
 }
 
 test "no round starts with a false alarm" {
@@ -127,7 +127,7 @@ test "a pause doesn't count toward a duck's being held" {
   _ = player.press("p")
   expect not player.wait(1s).contains("held")
   _ = player.press("p")
-  expect player.wait(tick).contains(" 1 duck held: drive the tugs apart")
+  expect player.wait(tick_duration).contains(" 1 duck held: drive the tugs apart")
 }
 
 test "held ducks are told of whole, beside the longest orders and behind any panel" {
@@ -135,7 +135,7 @@ test "held ducks are told of whole, beside the longest orders and behind any pan
   skip_to(edit player.app, 3599, waiting_at_net(200, 100))
   row = "L wasd ←←←↑↑↑   R ijkl ←←←↑↑↑     200 ducks held: drive the tugs apart"
   for keys in ["aaawwwjjjiii", "p", "p"] { expect player.press(keys).lines()[23] == row }
-  score = player.wait(tick)
+  score = player.wait(tick_duration)
   expect score.contains("Low water")
     and score.lines()[23].contains(" {player.app.game.flock.held()} ducks held")
   expect not player.press("\r").contains("held")

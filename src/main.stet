@@ -11,6 +11,8 @@ import ./app { App }
 import ./bests { has_earned }
 import ./job { JobName }
 import ./logbook
+import ./pace { Pace }
+import ./scenery { Backdrop }
 import ./tide { Strength }
 import ./view
 
@@ -58,12 +60,16 @@ fn start(options: Options, logbook_path: Path?) -> App {
   app
 }
 
+// What lasts from one frame to the next: the game itself, how far it has kept up with the clock,
+// and the coast as it was last drawn.
+type State { app: App, pace: Pace = Pace(), backdrop: Backdrop = Backdrop() }
+
 // Takes over the terminal, runs the view until it ends, and then puts the terminal back.
 fn run_on_screen(app: App, logbook_path: Path?) -> ui.Ending {
-  var state = (app, view.Memory())
+  var state = State { app }
   (ending, received) = terminal.full_screen(time_to_stop, screen => with ScreenIo = screen.io() {
     ui.run(edit state, (edit draft, edit provider) => with ui.View = edit provider {
-      view.show(edit draft.0, edit draft.1, logbook_path)
+      view.show(edit draft.app, edit draft.pace, edit draft.backdrop, logbook_path)
     })
   })
 

@@ -7,7 +7,7 @@ import ./flock { Flock }
 import ./game { Game }
 import ./job { Job }
 import ./light { Light }
-import ./pace { tick }
+import ./pace { tick_duration }
 import ./player { Player }
 import ./screens { chosen, replay_row, saving_warning, terminal_after, tide_shown }
 import ./tide { Tide }
@@ -270,7 +270,7 @@ test "with no orders, seed 1 shows the tide turn and ends at low water with its 
   var screen = player.press("\r")
   var readings: List<(Text, Text)> = [tide_shown(screen)]
   while player.app.phase is :playing {
-    screen = player.wait(tick)
+    screen = player.wait(tick_duration)
     readings.push(tide_shown(screen))
   }
 

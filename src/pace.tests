@@ -14,7 +14,7 @@ test "the round keeps time, however long each frame takes and whatever keys come
     _ = player.press(if has_key { "d" } else { "" })
 
     // A tick is never early, and is late by less than one beat.
-    expect played / tick - 1 <= player.app.game.tide.tick <= played / tick
+    expect played / tick_duration - 1 <= player.app.game.tide.tick <= played / tick_duration
   }
 }
 

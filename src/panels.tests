@@ -3,7 +3,7 @@ import ./app { skip_to, take_over }
 import ./flock { Motion }
 import ./game { Game, run_over }
 import ./geometry { vec }
-import ./pace { tick }
+import ./pace { tick_duration }
 import ./player { Player }
 import ./screens { replay_row, row, unwrapped }
 import ./staging { is_same, settled }
@@ -85,7 +85,7 @@ test "the score says how many ducks slipped under, and the next round starts fro
   var player = Player.arriving()
   take_over(edit player.app, run_over(3))
   skip_to(edit player.app, 3599, settled(0, 199, 1))
-  expect player.wait(tick).contains(" 1 slipped under")
+  expect player.wait(tick_duration).contains(" 1 slipped under")
   _ = player.press("\r")
   expect player.finish("1", 0).contains(" 0 slipped under")
 }
@@ -106,7 +106,7 @@ test "each tide keeps its own best score, through worse rounds and abandoned one
     // This starts First spill on the same tide again, which would have scored 199.
     _ = player.press("\rww\r")
     skip_to(edit player.app, 3000, settled(199, 0, 1))
-    _ = player.wait(tick)
+    _ = player.wait(tick_duration)
     _ = player.press("pr")
   }
 }

@@ -2,14 +2,16 @@
 import extra/term_ui as ui
 import ./app { App, skip_to }
 import ./logbook
-import ./pace { tick }
+import ./pace { Pace, tick_duration }
+import ./scenery { Backdrop }
 import ./staging { settled }
-import ./view { Memory }
+import ./view
 
 pub type Player {
   pub app: App,
   pub session: ui.Session,
-  memory: Memory = Memory(),
+  pace: Pace = Pace(),
+  backdrop: Backdrop = Backdrop(),
   logbook_path: Path? = none,
 }
 
@@ -35,7 +37,7 @@ pub fn Player.new(size: (Int, Int) = (80, 24)) -> Player {
 pub fn Player.screen(edit self) -> Text {
   @session
     .render((edit provider) => with ui.View = edit provider {
-      view.show(edit @app, edit @memory, @logbook_path)
+      view.show(edit @app, edit @pace, edit @backdrop, @logbook_path)
     })
     .text()
 }
@@ -43,8 +45,8 @@ pub fn Player.screen(edit self) -> Text {
 // Lets time pass a tick at a time, and returns the last screen.
 pub fn Player.wait(edit self, time: Duration) -> Text {
   var screen = @screen()
-  for _ in 0..time.ms() / tick.ms() {
-    @session.advance(tick)
+  for _ in 0..time.ms() / tick_duration.ms() {
+    @session.advance(tick_duration)
     screen = @screen()
   }
 
@@ -60,7 +62,7 @@ pub fn Player.press(edit self, keys: Str) -> Text {
 pub fn Player.finish(edit self, tide_key: Str, penned: Size) -> Text {
   _ = @press("{tide_key}\r")
   skip_to(edit @app, 3599, settled(penned, 199 - penned, 1))
-  @wait(tick)
+  @wait(tick_duration)
 }
 
 // For tests that tick the app themselves, and draw it only when they type.

@@ -7,7 +7,7 @@ import ./gauges
 import ./helm { Command }
 import ./light { Light }
 import ./logbook
-import ./pace { Pace, tick }
+import ./pace { Pace }
 import ./panels
 import ./picture { Picture }
 import ./rig { Hand, has_same_orders }
@@ -28,13 +28,8 @@ table order_for(key: Key) -> (Hand, Command)? {
   else                 => none
 }
 
-// What the view keeps from one frame to the next. It has a pace only while a round is being played.
-pub type Memory { pace: Pace? = none, backdrop: Backdrop = Backdrop() }
-
-pub fn Memory.new() -> Memory { Memory {} }
-
 // This runs again after every key or timer, so change the app only inside a handler.
-pub fn show(edit app: App, edit memory: Memory, logbook_path: Path?) {
+pub fn show(edit app: App, edit pace: Pace, edit backdrop: Backdrop, logbook_path: Path?) {
   // No key, and no drawing, touches the logbook.
   claim never uses files except [play_tick]
 
@@ -48,26 +43,17 @@ pub fn show(edit app: App, edit memory: Memory, logbook_path: Path?) {
     true
   })
 
-  for _ in 0..ticks_due(app.phase, edit memory.pace) {
+  for _ in 0..pace.ticks_due(is_playing: app.phase is :playing) {
     if app.phase is :playing { play_tick(edit app, logbook_path) }
   }
 
-  show_round(app.game, edit memory.backdrop)
+  show_round(app.game, edit backdrop)
   match app.phase {
     :briefing => panels.briefing(app)
     :playing => {}
     :paused => panels.pause(app.game.job)
     :finished => panels.score(app)
   }
-}
-
-fn ticks_due(phase: Phase, edit kept: Pace?) -> Int {
-  earlier = kept.take()
-  if phase is not :playing { return 0 }
-  var current = earlier else Pace(ui.elapsed())
-  due = if ui.every("tick", tick) { current.ticks_due(ui.elapsed()) } else { 0 }
-  kept = current
-  due
 }
 
 // A round is saved in the tick that ends it, before its score is drawn or a key is read.

@@ -1,4 +1,5 @@
 // What each key does. Tests of what the screen shows are beside the modules that draw it.
+import ./pace { tick_duration }
 import ./player { Player }
 import ./staging { is_same }
 
@@ -56,7 +57,7 @@ test "whatever one hand types, and however long it goes on, the other tug's orde
   for choice in choices.first_items(30) {
     _ = player.press(keys[choice % keys.size])
     given = player.app.game.rig.helm(hand)
-    _ = player.wait(tick)
+    _ = player.wait(tick_duration)
     expect player.app.game.rig.helm(hand) == given and player.app.game.rig.helm(other) == standing
   }
 }
