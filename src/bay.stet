@@ -9,7 +9,10 @@ pub const net_x = 8.0
 pub const harbor_mouth_x = 20.0
 pub const harbor_north = 11.0
 pub const harbor_south = 33.0
-pub const shelter_x = 24.0  // From here east, the tide runs at its full strength.
+
+// The tide doesn't reach west of `calm_x`, and runs at its full strength from `shelter_x` east.
+pub const calm_x = harbor_mouth_x - 2.0
+pub const shelter_x = harbor_mouth_x + 4.0
 
 // Where ducks come out of the container.
 pub const crack = vec(50.0, 8.8)

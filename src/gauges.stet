@@ -1,18 +1,15 @@
-// The lines of numbers above the bay. They keep a steady width, so that the bay doesn't jump about
-// when they wrap on a narrow terminal.
+// The two rows above the bay, and the one below it. They keep a steady width, so that the bay
+// doesn't jump about when they wrap on a narrow terminal.
 import extra/tui { Color, Run, Style }
 import ./flock { Flock }
 import ./geometry { Vec }
 import ./helm { Helm, Notch }
 import ./job { Job }
 import ./rig { Hand, Rig, boom_length }
+import ./runs { bright, plain }
 import ./sprites { duck_color, hull_color }
 import ./sweep { Link, Sweep, Tenths }
 import ./tide { Stage, Tide, knot }
-
-pub fn plain(text: Str) -> Run { Run { text } }
-
-pub fn bright(text: Str, color: Color) -> Run { Run { text, style: Style { color, bold: true } } }
 
 table stage_label(stage: Stage) -> (Str, Color) {
   :flood => ("Flood ←", :green)
@@ -40,41 +37,6 @@ pub fn tide_gauge(water: Tide) -> List<Run> {
     plain(" {(water.stream().abs() / knot).to_fixed(1)} kn  "),
     bright("{left / 60}:{(left % 60).zero_pad(2)}", if left <= 30 { :red } else { :usual }),
   ]
-}
-
-// A tug's keys, and the notches that it's ordered to.
-pub fn helm_gauge(hand: Hand, orders: Helm) -> List<Run> {
-  (title, keys) = match hand {
-    :left => ("L", "wasd")
-    :right => ("R", "ijkl")
-  }
-
-  notches = if orders.is_stopped() {
-    "stopped"
-  } else {
-    notch_arrows(orders.east, "←", "→") + notch_arrows(orders.south, "↑", "↓")
-  }
-
-  [
-    bright("{title} ", hull_color(hand)),
-    plain("{keys} "),
-    bright(notches.pad_end(9), hull_color(hand)),
-  ]
-}
-
-const key_hints = "e u stop one  Space stop both  p pause"
-
-// The boom and the hulls can hide held ducks, so they're told of in place of the keys' hints.
-pub fn hints(flock: Flock) -> List<Run> {
-  held = flock.held()
-  if held == 0 { return [plain(key_hints)] }
-  text = "{held.with_noun("duck", "ducks")} held: drive the tugs apart"
-  style = Style { color: duck_color, bold: true, reverse: true }
-  [plain(" ".repeat(key_hints.size - text.size)), Run { text, style }]
-}
-
-fn notch_arrows(notch: Notch, backward: Str, forward: Str) -> Text {
-  (if notch < 0 { backward } else { forward }).repeat(notch.abs())
 }
 
 const bar_cells = 15
@@ -125,4 +87,39 @@ pub fn wind_gauge(job: Job) -> List<Run> {
   if job.wind_knots == 0.0 { return [] }
   arrow = if job.wind_knots > 0.0 { "↓" } else { "↑" }
   [bright(" Wind {arrow}", :cyan), plain(" {job.wind_knots.abs().to_fixed(1)} kn")]
+}
+
+// A tug's keys, and the notches that it's ordered to.
+pub fn helm_gauge(hand: Hand, orders: Helm) -> List<Run> {
+  (title, keys) = match hand {
+    :left => ("L", "wasd")
+    :right => ("R", "ijkl")
+  }
+
+  notches = if orders.is_stopped() {
+    "stopped"
+  } else {
+    notch_arrows(orders.east, "←", "→") + notch_arrows(orders.south, "↑", "↓")
+  }
+
+  [
+    bright("{title} ", hull_color(hand)),
+    plain("{keys} "),
+    bright(notches.pad_end(9), hull_color(hand)),
+  ]
+}
+
+fn notch_arrows(notch: Notch, backward: Str, forward: Str) -> Text {
+  (if notch < 0 { backward } else { forward }).repeat(notch.abs())
+}
+
+const key_hints = "e u stop one  Space stop both  p pause"
+
+// The boom and the hulls can hide held ducks, so they're told of in place of the keys' hints.
+pub fn hints_or_held_ducks(flock: Flock) -> List<Run> {
+  held = flock.held()
+  if held == 0 { return [plain(key_hints)] }
+  text = "{held.with_noun("duck", "ducks")} held: drive the tugs apart"
+  style = Style { color: duck_color, bold: true, reverse: true }
+  [plain(" ".repeat(key_hints.size - text.size)), Run { text, style }]
 }

@@ -9,8 +9,9 @@ pub const top_notch = 3
 pub type Notch = Int where -top_notch <= it <= top_notch
 pub type Command = north | south | west | east | stop
 
-// The speed through the water at each notch, for a tug that's towing nothing. Two notches is
-// well under the boom's limit of 4.0, since an eddy can add to the speed of a narrow pocket.
+// The speed through the water at each notch, in meters a second, for a tug that's towing nothing.
+// Two notches is 1.65 knots, and one is 0.8. Each is well under the limit of the boom that it's
+// safe for in job.stet, since an eddy can add to the speed of a narrow pocket.
 const notch_speeds = [0.0, 1.6, 3.3, 7.0]
 
 // How quickly the hull settles to its ordered speed, and stops sliding sideways, in 1/s.

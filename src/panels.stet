@@ -4,8 +4,9 @@ import extra/tui { Run, Style }
 import ./app { App }
 import ./bests { Score, most_stars, stars_for }
 import ./flock { cargo }
-import ./gauges { bright, knots, plain }
+import ./gauges { knots }
 import ./job { Job, SafeNotches }
+import ./runs { bright, plain }
 import ./sprites { duck_color, hull_color }
 import ./tide { Strength }
 

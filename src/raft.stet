@@ -77,7 +77,9 @@ pub type Raft {
 }
 
 // Gathers the ducks that the boom could press on in this tick. `wishes` has the motion that each
-// would have if there were no boom, and `holds` says whether a link holds a duck or lets it under.
+// would have if there were no boom. `masses` has the mass of each, which is `duck_mass` unless it's
+// been made heavier, to hold open a fold that pinched it. `holds` says whether a link holds a duck
+// or lets it under.
 pub fn Raft.new(
   joints: Chain,
   ducks: [Duck],

@@ -51,7 +51,7 @@ pub fn Tide.stage(self) -> Stage {
 // The water's velocity at a point. The harbor is sheltered from the tide, and a sluice behind the
 // pen draws its water through the net.
 pub fn Tide.current(self, point: Vec) -> Vec {
-  exposure = ((point.x - bay.harbor_mouth_x + 2.0) / 6.0).clamp(0.0, 1.0)
+  exposure = ((point.x - bay.calm_x) / (bay.shelter_x - bay.calm_x)).clamp(0.0, 1.0)
   draw = ((bay.harbor_mouth_x - point.x) / 5.0).clamp(0.0, 1.0)
   open_water = vec(@stream(), 0.0) + gyres(point) + @eddies(point)
   open_water * exposure + vec(-sluice_speed * draw, 0.0)

@@ -72,7 +72,7 @@ fn show_round(game: Game, edit backdrop: Backdrop) {
   )
   ui.canvas((edit frame) => draw_scene(edit frame, game, edit backdrop))
   helms = Hand.all.flat_map(hand => gauges.helm_gauge(hand, game.rig.helm(hand)))
-  ui.styled_text(helms + gauges.hints(game.flock))
+  ui.styled_text(helms + gauges.hints_or_held_ducks(game.flock))
 }
 
 // Caps Lock is beside the left hand's keys.
