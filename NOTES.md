@@ -26,7 +26,7 @@ These hold on every job, except where they say otherwise.
 ## Other rules
 
 ### Tugs and the boom
-- The three notches are 0.8, 1.65 and 3.5 knots through the water on any heading, less the boom's drag. The harbor draws at 1.2 knots, so it takes two notches to leave the net.
+- The three notches are 0.8, 1.65 and 3.5 knots through the water on any heading, less the boom's drag. The harbor draws at 1.2 knots.
 - A stopped tug drifts with the water, and hitting land does no damage. Tugs bump each other, but pass over ducks and over the boom.
 - A link's speed is that of its slowest spot, to the nearest tenth of a knot. So a link that swings about one end holds its ducks.
 - A tow is straight while both tugs have the same orders. The boom trails behind while it lies, on average, astern of the middle of its mouth.
@@ -38,7 +38,7 @@ These hold on every job, except where they say otherwise.
 - Ducks pack down to 0.5 m apart in an open pocket, and swell to 1.1 m over some seconds while the boom crosses itself. A loop or a fold that closes on them stops closing.
 - Wind moves only afloat ducks, and blows at full strength everywhere outside the harbor's mouth.
 - A pause neither counts toward a duck's being held nor starts its time again.
-- Ducks in the container are shown apart, as "To spill". Ducks that are left at low water stay counted as afloat, and score nothing.
+- Ducks that are left at low water stay counted as afloat.
 - The score's count of ducks that slipped under includes those that went under into the pocket.
 
 ### The screen and the keys

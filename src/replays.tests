@@ -38,6 +38,14 @@ fn replay(take app: App, script: Str, until: Str, since: Str = "3:00") -> Replay
   Replay { game: app.game, slips: slipped, slips_in_open_water, top_speed, longest_boom }
 }
 
+test "README.md's first load is penned, even if each run of keys is a second late" {
+  set_time_limit(120s)
+  (out, wait) = (each("3:00", "2:59"), each("2:48", "2:47"))
+  (home, unload) = (each("2:38", "2:37"), each("2:17", "2:16"))
+  played = replay(App.new(2), "{out}=ddll {wait}=_ {home}=aajj {unload}=_", until: "2:10")
+  expect 22 <= played.game.flock.tally().penned <= 25
+}
+
 test "circling a raft at one notch loses no duck" {
   expect replay(App.new(4), "3:00=dl 2:40=si", until: "2:25").slips == 0
 }
